@@ -24,6 +24,7 @@ pub fn blend(from: F64, to: F64, share: F64) -> F64 { from + (to - from) * share
 // This is `clamp`, except that it turns a NaN into `low`, so its answer is always in range.
 pub fn within(number: F64, low: F64, high: F64) -> F64 {
   claim if low <= high { low <= result <= high }
+  claim if low <= number <= high { result == number }
 
   if number > high { high } else if number >= low { number } else { low }
 }

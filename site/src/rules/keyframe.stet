@@ -1,0 +1,52 @@
+import json { Json }
+import ./curve { Curve, Preset }
+import ./move { Amount, Frame, Move, Part }
+
+// How a value gets from one keyframe to the next.
+pub type Easing = curve(Curve) | part(Part)
+
+pub data Keyframe { frame: Frame, value: Amount, easing: Easing = :curve(Preset.standard.curve) }
+pub Keyframe is Json
+
+// Returns what plays between this keyframe and the next. A part of a split move plays as it always
+// did until one of its ends is changed, and then its shape is stretched to reach them.
+pub fn Keyframe.part_until(self, next: Keyframe) -> Part {
+  require @frame < next.frame
+
+  // The value never jumps as it leaves one keyframe or reaches the next.
+  claim result.end - result.start == next.frame - @frame
+  claim result.value_after(0) == @value and result.value_after(next.frame - @frame) == next.value
+
+  frames = next.frame - @frame
+  curve = match @easing {
+    :part(part) if joins(part, self, next) => return part
+    :part(part) if part.is_whole() => part.whole.curve
+    // A part that ends near where it began has a huge overshoot, relative to its distance.
+    :part(part) => part.curve().tamed()
+    :curve(own) => own
+  }
+
+  Part { whole: Move { from: @value, to: next.value, frames, curve }, start: 0, end: frames }
+}
+
+fn joins(part: Part, from: Keyframe, to: Keyframe) -> Bool {
+  part.end - part.start == to.frame - from.frame
+    and part.whole.value_after(part.start) == from.value
+    and part.whole.value_after(part.end) == to.value
+}
+
+// Returns the easing for two moves that become one, which undoes a split if they came from one.
+pub fn Easing.joined(self, next: Easing) -> Easing {
+  if self is :part(first) and next is :part(second) {
+    if first.whole == second.whole and first.end == second.start {
+      return :part(Part { ..first, end: second.end })
+    }
+  }
+
+  self
+}
+
+// The curve that was chosen, before any split.
+pub fn Easing.unsplit(self) -> Easing {
+  if self is :part(part) { :curve(part.whole.curve) } else { self }
+}

@@ -1,0 +1,97 @@
+// One property of one layer, over time.
+import json { Json }
+import ./curve { Curve }
+import ./keyframe { Keyframe }
+import ./move { Amount, Frame, Part }
+
+// `still` is the value while there are no keyframes.
+pub type Track { pub readonly still: Amount, pub readonly keys: List<Keyframe> = [] }
+  // The keyframes are in order, and no two are on the same frame.
+  // allow(slow-guard): A list that passes has no more keyframes than there are frames.
+  claim every later in 0..@keys.size {
+    every earlier in 0..later { @keys[earlier].frame < @keys[later].frame }
+  }
+
+pub Track is Json
+
+pub fn Track.new(still: Amount) -> Track { Track { still } }
+
+pub fn Track.is_animated(self) -> Bool { not @keys.is_empty() }
+
+pub fn Track.has_key(self, frame: Frame) -> Bool { @keys.any(key => key.frame == frame) }
+
+// How many keyframes are on this frame or before it.
+pub fn Track.passed_by(self, frame: Frame) -> Size {
+  claim result <= @keys.size
+  claim every i, key in @keys { (key.frame <= frame) == (i < result) }
+
+  @keys.find_where(key => key.frame > frame) else @keys.size
+}
+
+pub fn Track.value_at(self, frame: Frame) -> Amount {
+  // A keyframe pins its value to its frame.
+  claim every key in @keys {
+    if key.frame == frame { result == key.value }
+  }
+
+  passed = @passed_by(frame)
+  if passed == 0 { return @keys.first()?.value else @still }
+  key = @keys[passed - 1]
+  next = @keys.get(passed) else return key.value
+  key.part_until(next).value_after(frame - key.frame)
+}
+
+// Pins the value that the track has on this frame.
+pub fn Track.add_key(edit self, frame: Frame) {
+  claim @has_key(frame)
+  claim @keys.size == old @keys.size + (if old @has_key(frame) { 0 } else { 1 })
+  claim every other: Frame { @value_at(other) == (old self).value_at(other) }
+
+  if @has_key(frame) { return }
+  at = @passed_by(frame)
+  var added = Keyframe { frame, value: @value_at(frame) }
+  if 0 < at < @keys.size {
+    part = @keys[at - 1].part_until(@keys[at])
+    cut = part.start + frame - @keys[at - 1].frame
+    @keys[at - 1].easing = :part(Part { ..part, end: cut })
+    added.easing = :part(Part { ..part, start: cut })
+  } else if at > 0 {
+    // The last keyframe may still hold a part whose other end was deleted.
+    @keys[at - 1].easing = @keys[at - 1].easing.unsplit()
+  }
+
+  @keys.insert(at, added)
+}
+
+// Gives the track this value on this frame. That takes a keyframe, unless it has none at all.
+pub fn Track.set_value(edit self, frame: Frame, value: Amount) {
+  claim @value_at(frame) == value
+
+  if not @is_animated() {
+    @still = value
+    return
+  }
+
+  @add_key(frame)
+  at = @passed_by(frame) - 1
+  @keys[at].value = value
+}
+
+// Sets the curve of the move that starts on this frame.
+pub fn Track.set_curve(edit self, frame: Frame, curve: Curve) {
+  at = @keys.find_where(key => key.frame == frame) else return
+  @keys[at].easing = :curve(curve)
+}
+
+// When its only keyframe goes, the track keeps that value.
+pub fn Track.remove_key(edit self, frame: Frame) {
+  claim not @has_key(frame)
+  claim @keys.size == old @keys.size - (if old @has_key(frame) { 1 } else { 0 })
+
+  at = @keys.find_where(key => key.frame == frame) else return
+  removed = @keys.remove(at)
+  if @keys.is_empty() { @still = removed.value }
+  if at > 0 {
+    @keys[at - 1].easing = @keys[at - 1].easing.joined(removed.easing)
+  }
+}

@@ -1,0 +1,75 @@
+import ./curve { Preset }
+
+pub fn track_of(keys: [(Frame, Amount)], curve: Curve = Preset.linear.curve) -> Track {
+  var track = Track(0.0)
+  for (frame, value) in keys {
+    track.add_key(frame)
+    track.set_value(frame, value)
+    track.set_curve(frame, curve)
+  }
+
+  track
+}
+
+pub fn pinned(track: Track) -> List<(Frame, Amount)> {
+  track.keys.map(key => (key.frame, key.value))
+}
+
+fn played(track: Track) -> List<Amount> { List.filled_by(41, frame => track.value_at(frame)) }
+
+test "a track holds before its first keyframe and after its last" {
+  track = track_of([(10, 100.0), (20, 200.0), (30, 0.0)])
+  expect track.value_at(0) == 100.0 and track.value_at(600) == 0.0
+  expect track.value_at(12).is_near(120.0, 1e-6) and track.value_at(29).is_near(20.0, 1e-6)
+}
+
+test "a value that's set on a still track makes no keyframe" {
+  var track = Track(5.0)
+  track.set_value(9, 7.0)
+  expect track.keys.is_empty() and track.value_at(0) == 7.0
+}
+
+type Early = Int where 0 <= it <= 40
+
+test "adding keyframes and removing them again never changes a move" (
+  curve: Curve,
+  cuts: List<Early>,
+) {
+  original = track_of([(5, -40.0), (35, 300.0)], curve: curve)
+  var track = copy original
+  for cut in cuts {
+    track.add_key(cut)
+    expect played(track) == played(original)
+  }
+
+  for cut in cuts.filter(frame => not original.has_key(frame)) {
+    track.remove_key(cut)
+    expect played(track) == played(original)
+  }
+}
+
+test "changing the end of a split move leaves its first part alone" {
+  original = track_of([(0, 0.0), (40, 100.0)], curve: Preset.standard.curve)
+  var track = copy original
+  track.add_key(20)
+  track.set_value(40, 200.0)
+  expect played(track)[..21] == played(original)[..21]
+
+  middle = original.value_at(20)
+  share = (original.value_at(30) - middle) / (100.0 - middle)
+  expect track.value_at(30).is_near(middle + share * (200.0 - middle), 1e-6)
+}
+
+test "a part that came back to near its start doesn't fly off when it's stretched" {
+  var track = track_of([(0, 0.0), (30, 100.0)], curve: Preset.overshoot.curve)
+  track.add_key(11)
+  expect track.value_at(11).is_near(100.0, 1.0)
+  track.set_value(30, 200.0)
+  expect played(track).all(value => 0.0 <= value <= 300.0)
+}
+
+test "a track keeps the value of the last keyframe to be removed" {
+  var track = track_of([(4, 9.0)])
+  track.remove_key(4)
+  expect track == Track(9.0)
+}
