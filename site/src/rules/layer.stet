@@ -1,0 +1,118 @@
+import json { Json }
+import ./move { Amount, Frame }
+import ./numbers { within }
+import ./pose { Area, Point, Pose }
+import ./track { Track }
+
+// `least` and `most` limit what a person can enter.
+pub table Property | label: Str | unit: Str | least: Amount | most: Amount {
+  x                | "X"        | "px"      | -10000.0      | 10000.0
+  y                | "Y"        | "px"      | -10000.0      | 10000.0
+  scale            | "Scale"    | "%"       | 0.0           | 10000.0
+  opacity          | "Opacity"  | "%"       | 0.0           | 100.0
+}
+
+// A curve can overshoot, but nothing looks more opaque than 100%, or less than 0%.
+pub fn Property.shown(self, value: Amount) -> Amount {
+  if self == :opacity { within(value, 0.0, 100.0) } else { value }
+}
+
+pub fn Property.limited(self, value: F64) -> Amount { within(value, @least, @most) }
+
+pub table Kind | label: Str {
+  box          | "Box"
+  text         | "Label"
+  group        | "Group"
+}
+
+pub const longest_side = 4000
+
+pub type Id = Int where 1 <= it <= 1_000_000
+pub type Side = Int where 1 <= it <= longest_side, "A side is from 1 to 4000 pixels."
+pub type Radius = Int where 0 <= it <= 2000, "A radius is from 0 to 2000 pixels."
+pub type FontSize = Int where 4 <= it <= 400, "Text is from 4 to 400 pixels high."
+pub type Color = Text where is_color(it), "must be a color such as #5b4bdb"
+
+fn is_color(text: Str) -> Bool {
+  text.size == 7 and text.strip_prefix("#")?.parse_digits(16) is not none
+}
+
+// All that stays the same while a layer moves. Each kind of layer uses some of it.
+pub data Look {
+  width: Side,
+  height: Side,
+  color: Color = "#1c1b29",
+  radius: Radius = 0,
+  has_shadow: Bool = false,
+  words: Text = "",
+  font_size: FontSize = 15,
+  is_bold: Bool = false,
+  is_centered: Bool = false,
+}
+
+// `depth` is how many layers it's inside.
+pub data Layer {
+  key id: Id = 1,
+  depth: Size = 0,
+  name: Text,
+  kind: Kind,
+  look: Look,
+  x: Track,
+  y: Track,
+  scale: Track = Track(100.0),
+  opacity: Track = Track(100.0),
+}
+
+pub Layer is Json
+
+pub fn Layer.new(kind: Kind, name: Str, x: Amount, y: Amount, look: Look) -> Layer {
+  Layer { name, kind, look, x: Track(x), y: Track(y) }
+}
+
+pub fn Layer.track(self, property: Property) -> edit Track {
+  match property {
+    :x => @x
+    :y => @y
+    :scale => @scale
+    :opacity => @opacity
+  }
+}
+
+pub fn Layer.shown_at(self, property: Property, frame: Frame) -> Amount {
+  property.shown(@track(property).value_at(frame))
+}
+
+pub fn Layer.animated(self) -> List<Property> {
+  Property.all.filter(property => @track(property).is_animated())
+}
+
+pub fn Layer.is_animated(self) -> Bool { not @animated().is_empty() }
+
+// The frames on which any of its properties has a keyframe, in order.
+pub fn Layer.key_frames(self) -> List<Frame> {
+  var frames = List<Frame>()
+  for property in Property.all {
+    for key in @track(property).keys {
+      if not frames.has(key.frame) { frames.push(key.frame) }
+    }
+  }
+
+  frames.sorted()
+}
+
+// Its pose inside its parent. A layer scales about its center, as an element does in CSS.
+pub fn Layer.pose_at(self, frame: Frame) -> Pose {
+  scale = @shown_at(:scale, frame) / 100.0
+  Pose {
+    x: @shown_at(:x, frame) + F64(@look.width) * (1.0 - scale) / 2.0,
+    y: @shown_at(:y, frame) + F64(@look.height) * (1.0 - scale) / 2.0,
+    scale,
+    opacity: @shown_at(:opacity, frame) / 100.0,
+  }
+}
+
+// What the layer covers when it has this pose.
+pub fn Layer.area(self, pose: Pose) -> Area {
+  far_corner = pose.outward(Point { x: F64(@look.width), y: F64(@look.height) })
+  Area(Point { x: pose.x, y: pose.y }, far_corner)
+}

@@ -1,0 +1,185 @@
+// The document: nested layers, and how long they play for.
+import json { Json }
+import ./layer { Id, Layer, Property }
+import ./move { Frame, FrameCount }
+import ./pose { Pose }
+import ./track { Track }
+
+pub const stage_width = 800.0
+pub const stage_height = 500.0
+pub const most_layers = 300
+
+// The layers are listed as an outline is, each followed by those inside it, so none can be inside
+// itself. That's also the order in which they're painted.
+pub type Scene { pub frames: FrameCount = 60, pub readonly layers: List<Layer> }
+  claim @layers.size <= most_layers
+  claim every i, layer in @layers {
+    layer.depth <= (if i == 0 { 0 } else { @layers[i - 1].depth + 1 })
+  }
+  // allow(slow-guard): The first claim keeps the list short.
+  claim every later in 0..@layers.size {
+    every earlier in 0..later { @layers[earlier].id != @layers[later].id }
+  }
+
+pub Scene is Json
+
+// A place in the outline. With no `parent` it's on the stage, and with no `before` it's last.
+pub data Place { parent: Id? = none, before: Id? = none }
+
+// Why a change wasn't made, in words for the person who asked for it.
+pub data Refusal { reason: Text }
+
+pub const gone = Refusal { reason: "That layer is no longer there." }
+
+pub fn Scene.new() -> Scene { Scene { layers: [] } }
+
+// The scene runs for as long as it was asked to, and at least until its last keyframe.
+pub fn Scene.length(self) -> FrameCount { max(@frames, @key_frames().max() else 0) }
+
+pub fn Scene.key_frames(self) -> List<Frame> { @layers.flat_map(layer => layer.key_frames()) }
+
+pub fn Scene.position(self, id: Id) -> Size? { @layers.find_where(layer => layer.id == id) }
+
+pub fn Scene.layer(self, id: Id) -> read Layer? { @layers.get(try @position(id)) }
+
+pub fn Scene.parent(self, id: Id) -> Id? {
+  at = try @position(id)
+  @layers[..at].last_where(layer => layer.depth < @layers[at].depth)?.id
+}
+
+// A layer and all that it's inside, from the outermost. The stage, which is none, has no lineage.
+pub fn Scene.lineage(self, id: Id?) -> List<Id> {
+  var ids = List<Id>(), next = id
+  while next is some(current) {
+    ids.insert(0, current)
+    next = @parent(current)
+  }
+
+  ids
+}
+
+pub fn Scene.children(self, parent: Id?) -> List<Layer> {
+  (start, end, depth) = @inside(parent) else return []
+  @layers[start..end].filter(layer => layer.depth == depth)
+}
+
+// Where a layer is now.
+pub fn Scene.place(self, id: Id) -> Place {
+  parent = @parent(id)
+  siblings = @children(parent).map(sibling => sibling.id)
+  Place { parent, before: siblings.get((siblings.find(id) else siblings.size) + 1) }
+}
+
+// A layer's pose on the stage.
+pub fn Scene.pose_at(self, id: Id?, frame: Frame) -> Pose { @pose_through(@lineage(id), frame) }
+
+// The pose that comes of putting each of these layers inside the one before it.
+pub fn Scene.pose_through(self, ids: [Id], frame: Frame) -> Pose {
+  var pose = Pose {}
+  for id in ids {
+    if @layer(id) is some(layer) { pose = pose.holding(layer.pose_at(frame)) }
+  }
+
+  pose
+}
+
+// Changes anything about a layer but its id and its place.
+pub fn Scene.change_layer(edit self, id: Id, change: fn(edit Layer)) {
+  at = @position(id) else return
+  var changed = copy @layers[at]
+  change(edit changed)
+  @layers[at] = Layer { ..changed, id, depth: @layers[at].depth }
+}
+
+// Returns the id that the layer was given.
+pub fn Scene.add(edit self, layer: Layer, place: Place = Place {}) -> ignorable Id {
+  id = @unused_ids(1)[0]
+  @insert([Layer { ..layer, id }], place)
+  id
+}
+
+// Puts a copy of a layer, with all that's in it, just after it. Returns the copy's id.
+pub fn Scene.duplicate(edit self, id: Id) -> Id {
+  var copies = @branch(id) else fail gone
+  ids = @unused_ids(copies.size)
+  for i in 0..copies.size { copies[i].id = ids[i] }
+  copies[0].name = @unused_name(copies[0].name)
+  @insert(copies, @place(id))
+  ids[0]
+}
+
+// Removes a layer, with all that's in it.
+pub fn Scene.remove(edit self, id: Id) {
+  at = @position(id) else return
+  @layers.remove_range(at, @end_of(at))
+}
+
+// Moves a layer in the outline, and leaves its values alone. `regroup.reparent` converts them too.
+pub fn Scene.relocate(edit self, id: Id, place: Place) {
+  if @lineage(place.parent).has(id) { fail Refusal { reason: "A layer can't go inside itself." } }
+  branch = @branch(id) else fail gone
+  var changed = self
+  changed.remove(id)
+  changed.insert(branch, place)
+  self = changed
+}
+
+// Numbers a name, so that "Box" gives "Box 1", and "Row 2" may give "Row 3".
+pub fn Scene.unused_name(self, name: Str) -> Text {
+  (start, last_word) = name.cut_last(' ')
+  stem = if last_word?.parse_digits(10) is none { name } else { start }
+  var number = 1
+  while @layers.any(layer => layer.name == "{stem} {number}") { number += 1 }
+  "{stem} {number}"
+}
+
+fn Scene.unused_ids(self, count: Size) -> List<Id> {
+  candidates: List<Id> = List.filled_by(@layers.size + count, i => i + 1)
+  candidates.filter(id => @position(id) is none)
+}
+
+// The position just past the layer at `at` and all that's in it.
+fn Scene.end_of(self, at: Size) -> Size {
+  require at < @layers.size
+
+  var end = at + 1
+  while end < @layers.size and @layers[end].depth > @layers[at].depth { end += 1 }
+  end
+}
+
+fn Scene.branch(self, id: Id) -> List<Layer>? {
+  at = try @position(id)
+  @layers[at..@end_of(at)]
+}
+
+// Where a parent's contents start and end, and how deep its children are.
+fn Scene.inside(self, parent: Id?) -> (Size, Size, Size)? {
+  id = parent else return (0, @layers.size, 0)
+  at = try @position(id)
+  (at + 1, @end_of(at), @layers[at].depth + 1)
+}
+
+fn Scene.insert(edit self, branch: [Layer], place: Place) {
+  if @layers.size + branch.size > most_layers {
+    fail Refusal { reason: "A scene has room for {most_layers} layers." }
+  }
+
+  (start, end, depth) = @inside(place.parent) else fail gone
+  next = @layers[start..end].find_where(layer => layer.id == place.before and layer.depth == depth)
+  at = start + (next else end - start)
+  indented = branch.map(layer => Layer { ..layer, depth: depth + layer.depth - branch[0].depth })
+  @set_outline(@layers[..at] + indented + @layers[at..])
+}
+
+fn Scene.set_outline(edit self, take layers: List<Layer>) {
+  require layers.size <= most_layers
+  require every i, layer in layers {
+    layer.depth <= (if i == 0 { 0 } else { layers[i - 1].depth + 1 })
+  }
+
+  require every later in 0..layers.size {
+    every earlier in 0..later { layers[earlier].id != layers[later].id }
+  }
+
+  @layers = layers
+}
