@@ -1,6 +1,6 @@
 import json { Json }
 import ./curve { Curve, Preset }
-import ./move { Amount, Frame, Move, Part }
+import ./move { Amount, Conversion, Frame, Move, Part }
 
 // How a value gets from one keyframe to the next.
 pub type Easing = curve(Curve) | part(Part)
@@ -15,7 +15,8 @@ pub fn Keyframe.part_until(self, next: Keyframe) -> Part {
 
   // The value never jumps as it leaves one keyframe or reaches the next.
   claim result.end - result.start == next.frame - @frame
-  claim result.value_after(0) == @value and result.value_after(next.frame - @frame) == next.value
+  claim is_same(result.value_after(0), @value)
+  claim is_same(result.value_after(next.frame - @frame), next.value)
 
   frames = next.frame - @frame
   curve = match @easing {
@@ -31,8 +32,21 @@ pub fn Keyframe.part_until(self, next: Keyframe) -> Part {
 
 fn joins(part: Part, from: Keyframe, to: Keyframe) -> Bool {
   part.end - part.start == to.frame - from.frame
-    and part.whole.value_after(part.start) == from.value
-    and part.whole.value_after(part.end) == to.value
+    and is_same(part.whole.value_after(part.start), from.value)
+    and is_same(part.whole.value_after(part.end), to.value)
+}
+
+// This allows for the rounding that comes of converting values for a new parent.
+fn is_same(a: Amount, b: Amount) -> Bool { a == b or (a - b).abs() <= 1e-7 }
+
+pub fn Keyframe.converted(self, conversion: Conversion) -> Keyframe? {
+  var key = Keyframe { ..self, value: try conversion.apply(@value) }
+  if edit key.easing is :part(part) {
+    part.whole.from = try conversion.apply(part.whole.from)
+    part.whole.to = try conversion.apply(part.whole.to)
+  }
+
+  key
 }
 
 // Returns the easing for two moves that become one, which undoes a split if they came from one.

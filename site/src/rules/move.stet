@@ -19,6 +19,11 @@ pub fn milliseconds(frame: Int) -> Int {
 
 expect [0, 1, 2, 3, 60].map(milliseconds) == [0, 17, 33, 50, 1000]
 
+// A change of units, as from one parent's pixels to another's.
+pub data Conversion { times: F64 = 1.0, plus: F64 = 0.0 }
+
+pub fn Conversion.apply(self, value: Amount) -> Amount? { Amount.of(value * @times + @plus) }
+
 pub data Move { from: Amount, to: Amount, frames: FrameCount, curve: Curve }
 
 pub fn Move.value_after(self, frames: Int) -> Amount {

@@ -2,7 +2,7 @@
 import json { Json }
 import ./layer { Id, Layer, Property }
 import ./move { Frame, FrameCount }
-import ./pose { Pose }
+import ./pose { Area, Pose }
 import ./track { Track }
 
 pub const stage_width = 800.0
@@ -72,6 +72,9 @@ pub fn Scene.place(self, id: Id) -> Place {
 
 // A layer's pose on the stage.
 pub fn Scene.pose_at(self, id: Id?, frame: Frame) -> Pose { @pose_through(@lineage(id), frame) }
+
+// What a layer covers on the stage.
+pub fn Scene.area_at(self, id: Id, frame: Frame) -> Area? { @layer(id)?.area(@pose_at(id, frame)) }
 
 // The pose that comes of putting each of these layers inside the one before it.
 pub fn Scene.pose_through(self, ids: [Id], frame: Frame) -> Pose {

@@ -2,7 +2,7 @@
 import json { Json }
 import ./curve { Curve }
 import ./keyframe { Keyframe }
-import ./move { Amount, Frame, Part }
+import ./move { Amount, Conversion, Frame, Part }
 
 // `still` is the value while there are no keyframes.
 pub type Track { pub readonly still: Amount, pub readonly keys: List<Keyframe> = [] }
@@ -37,6 +37,7 @@ pub fn Track.value_at(self, frame: Frame) -> Amount {
   passed = @passed_by(frame)
   if passed == 0 { return @keys.first()?.value else @still }
   key = @keys[passed - 1]
+  if key.frame == frame { return key.value }
   next = @keys.get(passed) else return key.value
   key.part_until(next).value_after(frame - key.frame)
 }
@@ -94,4 +95,18 @@ pub fn Track.remove_key(edit self, frame: Frame) {
   if at > 0 {
     @keys[at - 1].easing = @keys[at - 1].easing.joined(removed.easing)
   }
+}
+
+// The same motion in other units, or none if a value would be out of range.
+pub fn Track.converted(self, conversion: Conversion) -> Track? {
+  var keys = List<Keyframe>()
+  for key in @keys { keys.push(try key.converted(conversion)) }
+  with_keys(try conversion.apply(@still), keys)
+}
+
+// Returns none if two of the keyframes share a frame.
+fn with_keys(still: Amount, take keys: List<Keyframe>) -> Track? {
+  keys.sort_by(key => key.frame)
+  if any i in 1..keys.size { keys[i - 1].frame == keys[i].frame } { return none }
+  Track { still, keys }
 }

@@ -1,0 +1,110 @@
+// Changing what a layer is in, without moving it.
+import ./layer { Id, Layer, Look, Side }
+import ./move { Conversion, Frame }
+import ./pose { Area, Point, Pose }
+import ./scene { Place, Refusal, Scene, gone }
+
+const too_far = Refusal { reason: "That would make the layer's numbers too large to keep." }
+
+const collapsed = Refusal {
+  reason: "A parent has no size on this frame. Move the playhead to where it does, and try again.",
+}
+
+// Gives a layer a new parent. All of its keyframes are converted to that parent's pixels as they
+// are at the playhead, so if neither parent is animated, it looks the same on every frame.
+pub fn reparent(edit scene: Scene, id: Id, place: Place, playhead: Frame) {
+  claim if succeeds { is_in_place(old scene, scene, id, playhead) }
+  claim if fails { identical(scene, old scene) }
+
+  layer = scene.layer(id) else fail gone
+  var changed = scene
+  changed.relocate(id, place)
+  (from, to) = parents_apart(scene, scene.parent(id), place.parent, playhead)
+  if from.is_collapsed() or to.is_collapsed() { fail collapsed }
+  converted = carried(layer, from, to) else fail too_far
+  changed.change_layer(id, it => it = converted)
+
+  // Only rounding at an enormous scale should fail this.
+  if not is_in_place(scene, changed, id, playhead) { fail too_far }
+  scene = changed
+}
+
+// Whether a layer covers the same part of the stage in two scenes, to a thousandth of a pixel.
+pub fn is_in_place(before: Scene, after: Scene, id: Id, frame: Frame) -> Bool {
+  a = before.area_at(id, frame) else return false
+  b = after.area_at(id, frame) else return false
+  [a.x - b.x, a.y - b.y, a.width - b.width, a.height - b.height].all(gap => gap.abs() <= 0.001)
+}
+
+// Whether a layer has the same place and opacity in two scenes, on every frame.
+pub fn looks_the_same(before: Scene, after: Scene, id: Id) -> Bool {
+  every frame in 0..=before.length() {
+    is_in_place(before, after, id, frame)
+      and before.pose_at(id, frame).opacity.is_near(after.pose_at(id, frame).opacity, 0.001)
+  }
+}
+
+// Wraps a layer in a new group of its own size, and returns that group's id.
+pub fn group(edit scene: Scene, id: Id, playhead: Frame) -> Id {
+  layer = scene.layer(id) else fail gone
+  look = Look { width: layer.look.width, height: layer.look.height }
+  (x, y) = (layer.x.value_at(playhead).round(), layer.y.value_at(playhead).round())
+
+  var changed = scene
+  wrapper = changed.add(Layer(:group, scene.unused_name("Group"), x, y, look), scene.place(id))
+  reparent(edit changed, id, Place { parent: wrapper }, playhead)
+  scene = changed
+  wrapper
+}
+
+// Puts a group's children where the group was.
+pub fn ungroup(edit scene: Scene, id: Id, playhead: Frame) {
+  layer = scene.layer(id) else fail gone
+  if layer.is_animated() {
+    fail Refusal { reason: "{layer.name} has keyframes of its own, which ungrouping would lose." }
+  }
+
+  var changed = scene
+  for child in scene.children(id) {
+    reparent(edit changed, child.id, Place { parent: scene.parent(id), before: id }, playhead)
+  }
+
+  changed.remove(id)
+  scene = changed
+}
+
+// The poses of two parents inside the innermost layer that holds them both. What's further out
+// affects them alike, so it doesn't matter even if it's invisible at the playhead.
+fn parents_apart(scene: Scene, from: Id?, to: Id?, playhead: Frame) -> (Pose, Pose) {
+  (leaving, joining) = (scene.lineage(from), scene.lineage(to))
+  (
+    scene.pose_through(leaving.filter(id => not joining.has(id)), playhead),
+    scene.pose_through(joining.filter(id => not leaving.has(id)), playhead),
+  )
+}
+
+fn carried(layer: Layer, from: Pose, to: Pose) -> Layer? {
+  ratio = from.scale / to.scale
+  origin = to.inward(Point { x: from.x, y: from.y })
+  Layer {
+    ..layer,
+    x: try layer.x.converted(along_axis(origin.x, ratio, layer.look.width)),
+    y: try layer.y.converted(along_axis(origin.y, ratio, layer.look.height)),
+    scale: try layer.scale.converted(Conversion { times: ratio }),
+    opacity: try layer.opacity.converted(opacity_conversion(layer, from, to)),
+  }
+}
+
+// A position is a corner's, but it's the center that stays put as a layer is scaled.
+fn along_axis(origin: F64, ratio: F64, side: Side) -> Conversion {
+  Conversion { times: ratio, plus: origin + (ratio - 1.0) * F64(side) / 2.0 }
+}
+
+// Opacity is left alone if matching it would take more than 100%, or would erase the layer for
+// good.
+fn opacity_conversion(layer: Layer, from: Pose, to: Pose) -> Conversion {
+  if from.opacity < 0.01 or to.opacity < 0.01 { return Conversion {} }
+  ratio = from.opacity / to.opacity
+  strongest = layer.opacity.keys.map(key => key.value).max() else layer.opacity.still
+  if min(strongest, 100.0) * ratio > 100.001 { Conversion {} } else { Conversion { times: ratio } }
+}
