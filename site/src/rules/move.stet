@@ -8,6 +8,7 @@ pub const last_frame = 10 * frames_per_second
 
 pub type Frame = Int where 0 <= it <= last_frame
 pub type FrameCount = Int where 1 <= it <= last_frame
+pub type Shift = Int where -last_frame <= it <= last_frame
 
 // A property's value, in pixels or in percent.
 pub type Amount = F64 where -1e6 <= it <= 1e6

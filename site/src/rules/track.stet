@@ -2,7 +2,7 @@
 import json { Json }
 import ./curve { Curve }
 import ./keyframe { Keyframe }
-import ./move { Amount, Conversion, Frame, Part }
+import ./move { Amount, Conversion, Frame, Part, Shift }
 
 // `still` is the value while there are no keyframes.
 pub type Track { pub readonly still: Amount, pub readonly keys: List<Keyframe> = [] }
@@ -19,6 +19,8 @@ pub fn Track.new(still: Amount) -> Track { Track { still } }
 pub fn Track.is_animated(self) -> Bool { not @keys.is_empty() }
 
 pub fn Track.has_key(self, frame: Frame) -> Bool { @keys.any(key => key.frame == frame) }
+
+pub fn Track.frames(self) -> List<Frame> { @keys.map(key => key.frame) }
 
 // How many keyframes are on this frame or before it.
 pub fn Track.passed_by(self, frame: Frame) -> Size {
@@ -95,6 +97,21 @@ pub fn Track.remove_key(edit self, frame: Frame) {
   if at > 0 {
     @keys[at - 1].easing = @keys[at - 1].easing.joined(removed.easing)
   }
+}
+
+// Moves the keyframes that are on these frames. Returns none if one would land on another, or
+// leave the timeline.
+pub fn Track.shifted(self, frames: [Frame], by: Shift) -> Track? {
+  // Retiming never overwrites a keyframe.
+  claim if result is some(track) { track.keys.size == @keys.size }
+
+  var keys = List<Keyframe>()
+  for key in @keys {
+    frame = if frames.has(key.frame) { try Frame.of(key.frame + by) } else { key.frame }
+    keys.push(Keyframe { ..key, frame })
+  }
+
+  with_keys(@still, keys)
 }
 
 // The same motion in other units, or none if a value would be out of range.
