@@ -49,12 +49,14 @@ pub fn Curve.tamed(self) -> Curve {
   Curve(@x1, within(@y1, -1.0, 2.0), @x2, within(@y2, -1.0, 2.0))
 }
 
-pub fn Curve.rounded(self) -> Curve {
-  Curve(@x1.round_to(3), @y1.round_to(3), @x2.round_to(3), @y2.round_to(3))
+pub fn Curve.rounded(self, places: Int) -> Curve {
+  require 0 <= places <= 5
+
+  Curve(@x1.round_to(places), @y1.round_to(places), @x2.round_to(places), @y2.round_to(places))
 }
 
 pub fn Curve.numbers(self) -> Text {
-  [@x1, @y1, @x2, @y2].map(n => short(n, places: 3)).join(", ")
+  [@x1, @y1, @x2, @y2].map(n => short(n, places: 5)).join(", ")
 }
 
 pub fn Curve.css(self) -> Text {

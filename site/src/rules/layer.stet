@@ -13,7 +13,7 @@ pub table Property | label: Str | unit: Str | least: Amount | most: Amount {
 }
 
 // A curve can overshoot, but nothing looks more opaque than 100%, or less than 0%.
-pub fn Property.shown(self, value: Amount) -> Amount {
+pub fn Property.shown(self, value: F64) -> F64 {
   if self == :opacity { within(value, 0.0, 100.0) } else { value }
 }
 

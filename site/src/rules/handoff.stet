@@ -1,0 +1,107 @@
+// The motion as a developer needs it: delays, durations and CSS curves.
+import fields
+import extra/data_table/clipboard_text
+import ./curve { Curve, Preset }
+import ./layer { Id, Layer, Property }
+import ./move { Frame, Part, milliseconds }
+import ./numbers { blend, short }
+import ./scene { Scene }
+import ./track { Track }
+
+// How far a step may stray from what the editor plays, in pixels or percentage points.
+const tolerance = 0.25
+
+// One move that CSS can play. Its numbers are already rounded as they'll be written.
+pub data Step { start: Frame, end: Frame, from: F64, to: F64, curve: Curve }
+
+// Lists a property's moves in order, and leaves out the stretches where it holds still.
+pub fn steps(track: Track, property: Property) -> List<Step> {
+  var found = List<Step>()
+  for i in 1..track.keys.size {
+    key = track.keys[i - 1]
+    found.append(steps_of(key.part_until(track.keys[i]), key.frame, property))
+  }
+
+  found.filter(step => step.from != step.to)
+}
+
+// A part that no CSS curve follows is halved until one does. One frame always takes just one step.
+fn steps_of(part: Part, start: Frame, property: Property) -> List<Step> {
+  frames = part.end - part.start
+  values = List.filled_by(frames + 1, frame => property.shown(part.value_after(frame)))
+  (from, to) = (values[0].round_to(2), values[frames].round_to(2))
+  for places in [3, 5] {
+    step = Step { start, end: start + frames, from, to, curve: part.curve().rounded(places) }
+    if step.follows(values, property) { return [step] }
+  }
+
+  half = frames / 2
+  steps_of(Part { ..part, end: part.start + half }, start, property)
+    + steps_of(Part { ..part, start: part.start + half }, start + half, property)
+}
+
+fn Step.follows(self, values: [F64], property: Property) -> Bool {
+  every frame in 1..@end - @start {
+    played = blend(@from, @to, @curve.progress(F64(frame) / F64(@end - @start)))
+    (property.shown(played) - values[frame]).abs() <= tolerance
+  }
+}
+
+// A line of the table. `delay` and `duration` are in milliseconds.
+pub data Row {
+  id: Text,
+  layer: Text,
+  property: Text,
+  from: Text,
+  to: Text,
+  delay: Int,
+  duration: Int,
+  easing: Text,
+}
+
+pub Row is fields.Fields
+
+// Every move in the scene, in the order in which they begin.
+pub fn rows(scene: Scene) -> List<Row> {
+  var found = List<Row>()
+  for layer in scene.layers {
+    for property in Property.all {
+      found.append(
+        steps(layer.track(property), property).map(step => row_of(layer, property, step))
+      )
+    }
+  }
+
+  found.sorted_by(row => row.delay)
+}
+
+fn row_of(layer: Layer, property: Property, step: Step) -> Row {
+  Row {
+    id: "{layer.id} {property.name} {step.start}",
+    layer: layer.name,
+    property: property.label,
+    from: "{short(step.from)}{property.unit}",
+    to: "{short(step.to)}{property.unit}",
+    delay: milliseconds(step.start),
+    // Both ends are rounded first, so that a move ends just when the next one begins.
+    duration: milliseconds(step.end) - milliseconds(step.start),
+    easing: step.curve.css(),
+  }
+}
+
+const headings: List<Text> = [
+  "Layer", "Property", "From", "To", "Delay (ms)", "Duration (ms)", "Easing",
+]
+
+fn Row.cells(self) -> List<Text> {
+  [@layer, @property, @from, @to, "{@delay}", "{@duration}", @easing]
+}
+
+pub fn as_markdown(table: [Row]) -> Text {
+  lines = [headings, headings.map(_ => "---")] + table.map(row => row.cells())
+  lines.map(cells => "| {cells.map(cell => cell.replace("|", `\|`)).join(" | ")} |").join("\n")
+}
+
+pub fn as_spreadsheet(table: [Row]) -> Text {
+  clipboard_text.write([headings] + table.map(row => row.cells()))
+}
