@@ -1,0 +1,101 @@
+// The same steps as the handoff table has, written as CSS animations.
+import ./handoff { Step, steps }
+import ./layer { Layer, Property }
+import ./move { Frame, milliseconds }
+import ./numbers { short }
+import ./scene { Scene }
+
+const preface =
+  "/* Lay each element out where it ends up. Positions here are offsets from there. */"
+
+// One property's steps, played as one animation.
+data Animation { name: Text, property: Property, steps: List<Step> } where steps.size > 0
+
+pub fn write(scene: Scene) -> Text {
+  var blocks: List<Text> = [preface], taken = List<Text>()
+  for layer in scene.layers {
+    name = class_name(layer.name, taken)
+    animations = animations_of(layer, name)
+    if animations.is_empty() { continue }
+    blocks.push(class_rule(name, animations))
+    blocks.append(animations.map(animation => animation.keyframes()))
+    taken.push(name)
+  }
+
+  blocks.join("\n\n")
+}
+
+fn class_name(layer_name: Str, taken: [Text]) -> Text {
+  var spaced = ""
+  for byte in layer_name.lower_ascii().bytes {
+    spaced.push(if byte is 'a'..='z' | '0'..='9' { byte } else { ' ' })
+  }
+
+  var words: List<Text> = spaced.words().list().map(word => word)
+  if words.first()?.bytes.first() is not some('a'..='z') { words.insert(0, "layer") }
+  stem = words.join("-")
+  var name = stem, number = 1
+  while taken.has(name) {
+    number += 1
+    name = "{stem}-{number}"
+  }
+
+  name
+}
+
+fn animations_of(layer: Layer, name: Str) -> List<Animation> {
+  Property.all.filter_map(property => {
+    found = steps(layer.track(property), property)
+    if found.is_empty() { return none }
+    Animation { name: "{name}-{property.name}", property, steps: found }
+  })
+}
+
+fn class_rule(name: Str, animations: [Animation]) -> Text {
+  var lines: List<Text> = [
+    "animation:\n    {animations.map(it => it.shorthand()).join(",\n    ")};",
+  ]
+
+  // X and Y both animate `translate`, so they have to be added together.
+  if animations.count(it => it.property is :x | :y) == 2 {
+    modes = animations.map(it => if it.property is :x | :y { "add" } else { "replace" })
+    lines.push("animation-composition: {modes.join(", ")};")
+  }
+
+  block(".{name}", lines)
+}
+
+fn block(heading: Str, lines: [Text]) -> Text { "{heading} \{\n  {lines.join("\n  ")}\n}" }
+
+fn Animation.start(self) -> Frame { @steps[0].start }
+fn Animation.last(self) -> Step { @steps[@steps.size - 1] }
+
+fn Animation.shorthand(self) -> Text {
+  delay = milliseconds(@start())
+  "{@name} {milliseconds(@last().end) - delay}ms {delay}ms both"
+}
+
+fn Animation.keyframes(self) -> Text {
+  var lines = List<Text>()
+  for i, step in @steps {
+    easing = "animation-timing-function: {step.curve.css()};"
+    lines.push("{@percent(step.start)}% \{ {@declaration(step.from)} {easing} }")
+    if @steps.get(i + 1)?.start != step.end {
+      lines.push("{@percent(step.end)}% \{ {@declaration(step.to)} }")
+    }
+  }
+
+  block("@keyframes {@name}", lines)
+}
+
+fn Animation.percent(self, frame: Frame) -> Text {
+  short(100.0 * F64(frame - @start()) / F64(@last().end - @start()), places: 3)
+}
+
+fn Animation.declaration(self, value: F64) -> Text {
+  match @property {
+    :x => "translate: {short(value - @last().to)}px 0;"
+    :y => "translate: 0 {short(value - @last().to)}px;"
+    :scale | :opacity => "{@property.name}: {short(value / 100.0, places: 4)};"
+  }
+}
