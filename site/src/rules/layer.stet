@@ -1,3 +1,4 @@
+import colors { Color }
 import json { Json }
 import ./move { Amount, Frame }
 import ./numbers { within }
@@ -31,17 +32,17 @@ pub type Id = Int where 1 <= it <= 1_000_000
 pub type Side = Int where 1 <= it <= longest_side, "A side is from 1 to 4000 pixels."
 pub type Radius = Int where 0 <= it <= 2000, "A radius is from 0 to 2000 pixels."
 pub type FontSize = Int where 4 <= it <= 400, "Text is from 4 to 400 pixels high."
-pub type Color = Text where is_color(it), "must be a color such as #5b4bdb"
 
-fn is_color(text: Str) -> Bool {
-  text.size == 7 and text.strip_prefix("#")?.parse_digits(16) is not none
+// Makes a color from a number such as 0x5b4bdb.
+pub fn hex(rgb: u32) -> Color {
+  colors.rgb(u8.wrap(rgb >> 16), u8.wrap(rgb >> 8), u8.wrap(rgb))
 }
 
 // All that stays the same while a layer moves. Each kind of layer uses some of it.
 pub data Look {
   width: Side,
   height: Side,
-  color: Color = "#1c1b29",
+  color: Color = hex(0x1c1b29),
   radius: Radius = 0,
   has_shadow: Bool = false,
   words: Text = "",

@@ -1,0 +1,14 @@
+// Steps and questions that the page tests share.
+import test_tabs { BrowserTab, css }
+
+pub fn enter(tab: BrowserTab, field: Str, text: Str) {
+  tab.type(field, text)
+  tab.press("enter")
+}
+
+pub fn go_to(tab: BrowserTab, frame: Int) { enter(tab, "Frame", "{frame}") }
+
+pub fn drawn(name: Str) -> Text { css("[data-layer='{name}']") }
+
+// How a layer is drawn inside its parent.
+pub fn transform_of(tab: BrowserTab, name: Str) -> Text? { tab.attribute(drawn(name), "transform") }

@@ -1,0 +1,42 @@
+import test_tabs { open_tab, role, wait }
+import ./helpers { drawn, enter, go_to, transform_of }
+
+with test_tabs
+
+test "the stage shows the frame that the playhead is on" {
+  tab = open_tab("/")
+  go_to(tab, 0)
+
+  // At 70%, a 360 by 388 dialog's corner is 54 and 58.2 pixels in from (220, 136).
+  expect transform_of(tab, "Dialog") == "translate(274 194.2) scale(0.7)"
+  expect tab.attribute(drawn("Dialog"), "opacity") == "0"
+  go_to(tab, 30)
+  expect transform_of(tab, "Dialog") == "translate(220 56) scale(1)"
+  expect tab.attribute(drawn("Backdrop"), "opacity") == "0.6"
+  expect tab.texts(role(:timer)) == ["500 ms"]
+}
+
+test "playing keeps time, and repeats" {
+  (speed, time, expected) = each(("1×", 500ms, 30), ("¼×", 1s, 15), ("1×", 2s, 30))
+  tab = open_tab("/")
+  go_to(tab, 60)
+  tab.click(speed)
+  tab.click("Play")
+  wait(time)
+  tab.click("Pause")
+  wait(1s)
+
+  // The screen's frames needn't line up with the two clicks.
+  expect ((try tab.value("Frame").to_int()) - expected).abs() <= 2
+}
+
+test "a scene can be shortened as far as its last keyframe" {
+  tab = open_tab("/")
+  go_to(tab, 99)
+  expect tab.value("Frame") == "60"
+  enter(tab, "Length in frames", "50")
+  expect tab.value("Frame") == "50"
+  enter(tab, "Length in frames", "10")
+  expect tab.is_visible("There are keyframes up to frame 48.")
+  expect tab.value("Length in frames") == "50"
+}

@@ -1,0 +1,57 @@
+import icons { Icon }
+import ../rules/move { FrameCount, milliseconds }
+import ../rules/scene { Refusal }
+import ../state/document
+import ../state/playback { Speed }
+
+pub view Transport() {
+  <div class="transport">
+    <button
+      class="primary icon play"
+      aria-label={if playback.is_playing { "Pause" } else { "Play" }}
+      on.click={playback.toggle()}
+    >
+      <Icon name={if playback.is_playing { icons.pause } else { icons.play }}/>
+    </button>
+    <span class="clock" role="timer">"{milliseconds(playback.frame)} ms"</span>
+    <span class="counter">
+      "Frame"
+      <input
+        aria-label="Frame"
+        inputmode="numeric"
+        value={playback.frame}
+        on.focus={playback.pause()}
+        on.change={playback.go_to(value)}
+      />
+      "of"
+      <input
+        aria-label="Length in frames"
+        inputmode="numeric"
+        value={document.length}
+        on.change={set_length(value)}
+      />
+    </span>
+    <div class="segmented" role="group" aria-label="Speed">
+      for speed in Speed.all {
+        <button
+          class="small"
+          aria-pressed={speed == playback.speed}
+          on.click={playback.set_speed(speed)}
+        >
+          {speed.label}
+        </button>
+      }
+    </div>
+  </div>
+}
+
+fn set_length(frames: FrameCount) {
+  document.change(scene => {
+    last = scene.key_frames().max() else 0
+    if frames < last {
+      fail Refusal { reason: "There are keyframes up to frame {last}." }
+    }
+
+    scene.frames = frames
+  })
+}
