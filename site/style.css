@@ -19,3 +19,14 @@
   height: 100dvh;
   background: var(--panel);
 }
+
+main h2 {
+  margin: 0;
+  color: var(--muted-foreground);
+  font-size: 11px;
+  font-weight: 650;
+  letter-spacing: 0.07em;
+  text-transform: uppercase;
+}
+
+.hint { margin: 0; color: var(--muted-foreground); font-size: 12px; line-height: 1.4 }

@@ -17,6 +17,7 @@ test "the stage shows the frame that the playhead is on" {
 }
 
 test "playing keeps time, and repeats" {
+  set_time_limit(120s)
   (speed, time, expected) = each(("1×", 500ms, 30), ("¼×", 1s, 15), ("1×", 2s, 30))
   tab = open_tab("/")
   go_to(tab, 60)

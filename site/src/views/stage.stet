@@ -11,6 +11,7 @@ pub view Stage() {
     <svg
       id="stage"
       role="img"
+      tabindex="-1"
       aria-label="Stage"
       viewBox="{-margin} {-margin} {view_width} {view_height}"
     >

@@ -1,0 +1,69 @@
+import test_tabs { BoundingBox, css, open_tab }
+import ./helpers { drawn, go_to, in_tree, is_inside, select, selected, transform_of }
+
+with test_tabs
+
+fn is_same_box(a: BoundingBox, b: BoundingBox) -> Bool {
+  [a.x - b.x, a.y - b.y, a.width - b.width, a.height - b.height].all(gap => gap.abs() < 0.05)
+}
+
+test "a layer that's dragged to a new parent stays where the browser drew it" {
+  tab = open_tab("/")
+  go_to(tab, 10)
+  before = tab.bounding_box(css("[data-layer='Row 1'] > rect"))
+  tab.drag(in_tree("Row 1"), in_tree("App"))
+  expect is_inside(tab, "Row 1", "App")
+  expect is_same_box(tab.bounding_box(css("[data-layer='Row 1'] > rect")), before)
+  expect tab.is_visible(
+    "Row 1 stays in place at the playhead, and now moves and fades with its new parent."
+  )
+}
+
+test "grouping and ungrouping leave a layer where it was" {
+  tab = open_tab("/")
+  select(tab, "Title")
+  expect tab.is_disabled("Ungroup")
+  tab.press("ctrl+g")
+  expect is_inside(tab, "Title", "Group 1") and selected(tab) == ["Group 1"]
+  expect transform_of(tab, "Group 1") == "translate(24 22) scale(1)"
+  expect transform_of(tab, "Title") == "translate(0 0) scale(1)"
+  tab.click("Ungroup")
+  expect is_inside(tab, "Title", "Dialog")
+    and transform_of(tab, "Title") == "translate(24 22) scale(1)"
+}
+
+test "changes can be undone and redone, and outlast a reload" {
+  tab = open_tab("/")
+  select(tab, "Row 4")
+  tab.click("Duplicate")
+  expect selected(tab) == ["Row 5"]
+  select(tab, "People")
+  tab.press("backspace")
+  expect tab.count(drawn("Avatar")) == 0
+  tab.press("ctrl+z")
+  tab.click("Undo")
+  expect tab.count(drawn("Avatar")) == 4 and tab.is_disabled("Undo")
+  tab.click("Redo")
+  tab.reload()
+  expect tab.count(drawn("Avatar")) == 5
+}
+
+test "Undo can't erase what another tab did" {
+  (first, second) = (open_tab("/"), open_tab("/"))
+  select(first, "Row 1")
+  first.click("Delete layer")
+  select(second, "Row 2")
+  second.click("Delete layer")
+  expect first.count(drawn("Avatar")) == 2 and first.is_disabled("Undo")
+}
+
+test "the tree's arrow keys don't move the playhead too, but Space plays after a click" {
+  tab = open_tab("/")
+  go_to(tab, 5)
+  select(tab, "Row 1")
+  tab.press_in(css("[role=tree]"), "left")
+  expect tab.value("Frame") == "5"
+  select(tab, "Row 2")
+  tab.press("space")
+  expect tab.is_visible("Pause")
+}

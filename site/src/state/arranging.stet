@@ -1,0 +1,51 @@
+// Changes to the outline of layers.
+import widgets/toasts
+import ../rules/layer { Id }
+import ../rules/regroup
+import ../rules/scene { Place }
+import ./document
+import ./playback
+import ./selection
+
+pub fn move(id: Id, place: Place) {
+  playback.pause()
+  before = copy document.scene
+  if not document.change(scene => regroup.reparent(edit scene, id, place, playback.frame)) {
+    return
+  }
+
+  selection.select(id)
+  if place.parent == before.parent(id) { return }
+
+  name = before.layer(id)?.name else return
+  if regroup.looks_the_same(before, document.scene, id) {
+    toasts.show("{name} has a new parent, and looks the same on every frame.")
+  } else {
+    toasts.show(
+      "{name} stays in place at the playhead, and now moves and fades with its new parent."
+    )
+  }
+}
+
+pub fn group() {
+  id = selection.id else return
+  document.change(scene => selection.select(regroup.group(edit scene, id, playback.frame)))
+}
+
+pub fn ungroup() {
+  id = selection.id else return
+  first_child = document.scene.children(id).first()?.id
+  if document.change(scene => regroup.ungroup(edit scene, id, playback.frame)) {
+    selection.select(first_child)
+  }
+}
+
+pub fn duplicate() {
+  id = selection.id else return
+  document.change(scene => selection.select(scene.duplicate(id)))
+}
+
+pub fn delete() {
+  id = selection.id else return
+  document.change(scene => scene.remove(id))
+}

@@ -1,0 +1,65 @@
+// Everything that a button or a shortcut can do. One table feeds both, so that they agree.
+import widgets/shortcuts { Keys }
+import ./arranging
+import ./document
+import ./playback
+import ./selection
+
+pub table Command | label: Str           | keys: Keys {
+  play            | "Play or pause"      | "space"
+  step_back       | "Previous frame"     | "left"
+  step_on         | "Next frame"         | "right"
+  rewind          | "Go to the start"    | "home"
+  group           | "Group"              | "mod+g"
+  ungroup         | "Ungroup"            | "mod+shift+g"
+  duplicate       | "Duplicate"          | "mod+d"
+  delete_layer    | "Delete layer"       | "delete"
+  undo            | "Undo"               | "mod+z"
+  redo            | "Redo"               | "mod+shift+z"
+  cancel          | "Cancel or deselect" | "escape"
+}
+
+pub live available = Command.all.filter(it => can_run(it)).map(shortcut_for)
+
+pub fn shortcut_for(command: Command) -> shortcuts.Command<Command> {
+  shortcuts.Command { id: command, label: command.label, keys: command.keys }
+}
+
+pub fn can_run(command: Command) -> Bool {
+  match command {
+    :group | :duplicate | :delete_layer => selection.id is not none
+    :ungroup => selection.layer?.kind == :group
+    :undo => document.can_undo
+    :redo => document.can_redo
+    else => true
+  }
+}
+
+pub fn run(command: Command) {
+  match command {
+    :play => playback.toggle()
+    :step_back => playback.go_to(playback.frame - 1)
+    :step_on => playback.go_to(playback.frame + 1)
+    :rewind => playback.go_to(0)
+    :group => arranging.group()
+    :ungroup => arranging.ungroup()
+    :duplicate => arranging.duplicate()
+    :delete_layer => arranging.delete()
+    :undo => document.undo_step()
+    :redo => document.redo_step()
+    :cancel => cancel()
+  }
+}
+
+fn cancel() {
+  if document.is_dragging { return document.cancel_drag() }
+  selection.select(none)
+}
+
+var listener = shortcuts.Listener()
+
+pub fn press(event: KeyEvent) {
+  // The key that a Mac calls Delete is Backspace.
+  key = if event.key == "Backspace" { KeyEvent { ..event, key: "Delete" } } else { event }
+  if @listener.press(key, @available) is some(command) { run(command) }
+}

@@ -1,0 +1,13 @@
+header {
+  display: flex;
+  flex-wrap: wrap;
+  align-items: center;
+  gap: 4px 10px;
+  padding: 7px 12px;
+  border-bottom: 1px solid var(--line);
+}
+
+h1 { display: flex; align-items: center; gap: 8px; margin: 0; font-size: 14px }
+img { width: 26px; height: 26px }
+.cluster { display: flex; align-items: center; gap: 3px }
+.last { margin-left: auto }
