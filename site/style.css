@@ -11,6 +11,7 @@
   --panel: #17161f;
   --line: #2a2836;
   --selection: #8f82ff;
+  --playhead: #ff6b8b;
 }
 
 .app {
@@ -30,3 +31,10 @@ main h2 {
 }
 
 .hint { margin: 0; color: var(--muted-foreground); font-size: 12px; line-height: 1.4 }
+
+/* Each property has one color, wherever it's shown. */
+.tint-all { --tint: #aca2ff }
+.tint-x { --tint: #ff9b7a }
+.tint-y { --tint: #5fdcae }
+.tint-scale { --tint: #ffd166 }
+.tint-opacity { --tint: #6cc3ff }

@@ -24,3 +24,23 @@ pub fn selected(tab: BrowserTab) -> List<Text> {
 pub fn is_inside(tab: BrowserTab, name: Str, parent: Str) -> Bool {
   tab.attribute(css("#stage :has(> [data-layer='{name}'])"), "data-layer") == parent
 }
+
+pub fn lane(name: Str) -> Text { css("[data-lane='{name}']") }
+
+// Points at a frame of the ruler or of a lane, in a scene that has 60.
+pub fn point_at_frame(tab: BrowserTab, target: Str, frame: Int) {
+  tab.point_at(target, tab.bounding_box(target).width * F64(frame) / 60.0, 11.0)
+}
+
+// The frames at which a lane's keyframes are drawn, in a scene that has 60.
+pub fn keyframes(tab: BrowserTab, name: Str) -> List<Int> {
+  keys = css("[data-lane='{name}'] .key")
+  if tab.count(keys) == 0 { return [] }
+  track = tab.bounding_box(lane(name))
+  tab.bounding_boxes(keys)
+    .map(key => ((key.x + key.width / 2.0 - track.x) / track.width * 60.0).round().to_int_clamped())
+}
+
+pub fn graph(tab: BrowserTab, name: Str) -> Text? {
+  tab.attribute(css("[data-lane='{name}'] polyline"), "points")
+}

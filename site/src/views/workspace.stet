@@ -1,0 +1,31 @@
+// Arranges the panels.
+import extra/panes { Pane, Panes }
+import ./dock { Dock }
+import ./layer_tree { LayerTree }
+import ./stage { Stage }
+
+const rows = [
+  Pane { label: "Upper pane", least: 160 },
+  Pane { label: "Timing pane", size: 324, least: 140 },
+]
+
+const upper = [
+  Pane { label: "Layers pane", size: 236, least: 200 },
+  Pane { label: "Stage pane", least: 280 },
+]
+
+pub view Workspace() {
+  <Panes panes={rows} is_stacked>
+    view pane(index) {
+      if index == 0 { <Upper/> } else { <Dock/> }
+    }
+  </Panes>
+}
+
+view Upper() {
+  <Panes panes={upper}>
+    view pane(index) {
+      if index == 0 { <LayerTree/> } else { <Stage/> }
+    }
+  </Panes>
+}
