@@ -6,6 +6,10 @@ import ./scene { Refusal, Scene }
 // Says which keyframe is meant, which is enough since a track has only one on a frame.
 pub data Pin { layer: Id, property: Property, frame: Frame }
 
+pub fn Pin.is_in(self, scene: Scene) -> Bool {
+  scene.layer(@layer) is some(layer) and layer.track(@property).has_key(@frame)
+}
+
 pub fn pins_of(layer: Layer) -> List<Pin> {
   Property.all.flat_map(property => {
     layer.track(property).keys.map(key => Pin { layer: layer.id, property, frame: key.frame })

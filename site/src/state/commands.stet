@@ -2,21 +2,28 @@
 import widgets/shortcuts { Keys }
 import ./arranging
 import ./document
+import ./keyframing
 import ./playback
 import ./selection
 
-pub table Command | label: Str           | keys: Keys {
-  play            | "Play or pause"      | "space"
-  step_back       | "Previous frame"     | "left"
-  step_on         | "Next frame"         | "right"
-  rewind          | "Go to the start"    | "home"
-  group           | "Group"              | "mod+g"
-  ungroup         | "Ungroup"            | "mod+shift+g"
-  duplicate       | "Duplicate"          | "mod+d"
-  delete_layer    | "Delete layer"       | "delete"
-  undo            | "Undo"               | "mod+z"
-  redo            | "Redo"               | "mod+shift+z"
-  cancel          | "Cancel or deselect" | "escape"
+pub table Command | label: Str               | keys: Keys {
+  play            | "Play or pause"          | "space"
+  step_back       | "Previous frame"         | "left"
+  step_on         | "Next frame"             | "right"
+  rewind          | "Go to the start"        | "home"
+  previous_key    | "Previous keyframe"      | ","
+  next_key        | "Next keyframe"          | "."
+  add_keys        | "Add a keyframe"         | "k"
+  earlier         | "Move keyframes earlier" | "["
+  later           | "Move keyframes later"   | "]"
+  delete_keys     | "Delete keyframes"       | "delete"
+  group           | "Group"                  | "mod+g"
+  ungroup         | "Ungroup"                | "mod+shift+g"
+  duplicate       | "Duplicate"              | "mod+d"
+  delete_layer    | "Delete layer"           | "delete"
+  undo            | "Undo"                   | "mod+z"
+  redo            | "Redo"                   | "mod+shift+z"
+  cancel          | "Cancel or deselect"     | "escape"
 }
 
 pub live available = Command.all.filter(it => can_run(it)).map(shortcut_for)
@@ -27,7 +34,8 @@ pub fn shortcut_for(command: Command) -> shortcuts.Command<Command> {
 
 pub fn can_run(command: Command) -> Bool {
   match command {
-    :group | :duplicate | :delete_layer => selection.id is not none
+    :earlier | :later | :delete_keys => not selection.pins.is_empty()
+    :add_keys | :group | :duplicate | :delete_layer => selection.id is not none
     :ungroup => selection.layer?.kind == :group
     :undo => document.can_undo
     :redo => document.can_redo
@@ -41,6 +49,12 @@ pub fn run(command: Command) {
     :step_back => playback.go_to(playback.frame - 1)
     :step_on => playback.go_to(playback.frame + 1)
     :rewind => playback.go_to(0)
+    :previous_key => keyframing.go_to_previous_key()
+    :next_key => keyframing.go_to_next_key()
+    :add_keys => keyframing.add_keys_at_playhead()
+    :earlier => keyframing.shift_selected(-1)
+    :later => keyframing.shift_selected(1)
+    :delete_keys => keyframing.delete_selected()
     :group => arranging.group()
     :ungroup => arranging.ungroup()
     :duplicate => arranging.duplicate()
@@ -53,7 +67,7 @@ pub fn run(command: Command) {
 
 fn cancel() {
   if document.is_dragging { return document.cancel_drag() }
-  selection.select(none)
+  selection.select(if selection.pins.is_empty() { none } else { selection.id })
 }
 
 var listener = shortcuts.Listener()
@@ -61,5 +75,8 @@ var listener = shortcuts.Listener()
 pub fn press(event: KeyEvent) {
   // The key that a Mac calls Delete is Backspace.
   key = if event.key == "Backspace" { KeyEvent { ..event, key: "Delete" } } else { event }
+
+  // Holding Delete on some keyframes mustn't go on to delete their layer.
+  if key.key == "Delete" and key.repeat { return }
   if @listener.press(key, @available) is some(command) { run(command) }
 }

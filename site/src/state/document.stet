@@ -3,6 +3,7 @@ import storage
 import extra/undo { History }
 import widgets/toasts
 import ../rules/examples { Example }
+import ../rules/layer { Id, Layer }
 import ../rules/scene { Refusal, Scene }
 
 live saved = storage.slot("scene", Example.dialog.scene(), on.outside_change: forget_history())
@@ -30,6 +31,10 @@ pub fn change(make_change: fn(edit Scene) fails Refusal) -> ignorable Bool {
 
   save(changed)
   true
+}
+
+pub fn change_layer(id: Id, make_change: fn(edit Layer)) {
+  change(it => it.change_layer(id, make_change))
 }
 
 pub fn begin_drag() { @draft = @saved.value }

@@ -31,3 +31,4 @@ polyline { fill: none; stroke: var(--tint); stroke-width: 1.5; vector-effect: no
 }
 
 .key:hover::before { scale: 1.2 }
+.key[aria-pressed="true"]::before { background: #fff; box-shadow: 0 0 0 1.5px var(--panel), 0 0 0 3px #fff }

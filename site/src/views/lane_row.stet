@@ -1,10 +1,14 @@
 // One row of the timeline.
+import extra/gestures
 import ../rules/lanes { Lane, graph }
+import ../rules/move { Frame }
 import ../rules/numbers { short }
 import ../state/document
+import ../state/keyframing
 import ../state/playback
+import ../state/retiming
 import ../state/selection
-import ./timeline { percent }
+import ./timeline { frame_under, percent }
 
 pub view LaneRow(lane: Lane) {
   <div
@@ -13,25 +17,57 @@ pub view LaneRow(lane: Lane) {
     class.selected={lane.layer.id == selection.id}
   >
     <Heading lane={lane}/>
-    <div class="track" data-lane={lane.name()}>
-      for (start, end) in lane.bars() key start {
-        <div class="bar" style.left="{percent(start)}%" style.width="{percent(end - start)}%"></div>
-      }
-      if lane.property is some(property) {
-        <svg viewBox="0 0 {document.length} 100" preserveAspectRatio="none" aria-hidden="true">
-          <polyline points={graph(lane.layer.track(property))}/>
-        </svg>
-      }
-      for i, frame in lane.frames() key i {
-        <button
-          class="plain key"
-          aria-label="{lane.name()} keyframe on frame {frame}"
-          style.left="{percent(frame)}%"
-          on.click={playback.go_to(frame)}
-        ></button>
-      }
-    </div>
+    <Keyframes lane={lane}/>
   </div>
+}
+
+view Keyframes(lane: Lane) {
+  var taps = gestures.Taps()
+
+  fn release(event: PointerEvent) {
+    was_click = retiming.release(lane, event, frame_under(event))
+    if was_click and @taps.is_double(event) and lane.property is some(property) {
+      keyframing.add_keys(lane.layer.id, [property], playback.frame)
+    }
+  }
+
+  <div
+    class="track"
+    data-lane={lane.name()}
+    on.pointerdown={if event.target_is_self { retiming.press(lane, :nothing, event) }}
+    on.pointermove={retiming.drag(event, frame_under(event))}
+    on.pointerup={release(event)}
+    on.pointercancel={retiming.cancel()}
+  >
+    for i, (start, end) in lane.bars() key i {
+      <div
+        class="bar"
+        style.left="{percent(start)}%"
+        style.width="{percent(end - start)}%"
+        on.pointerdown={retiming.press(lane, :bar(start, end), event)}
+      ></div>
+    }
+    if lane.property is some(property) {
+      <svg viewBox="0 0 {document.length} 100" preserveAspectRatio="none" aria-hidden="true">
+        <polyline points={graph(lane.layer.track(property))}/>
+      </svg>
+    }
+    for i, frame in lane.frames() key i { <Diamond lane={lane} frame={frame}/> }
+  </div>
+}
+
+view Diamond(lane: Lane, frame: Frame) {
+  live pins = lane.pins(frame, frame)
+
+  <button
+    class="plain key"
+    aria-label="{lane.name()} keyframe on frame {frame}"
+    aria-pressed={selection.has_all(@pins)}
+    style.left="{percent(frame)}%"
+    on.pointerdown={retiming.press(lane, :keyframe(frame), event)}
+    // The lane deals with a pointer's clicks, which leaves those from the keyboard.
+    on.click={if event.click_count == 0 { retiming.choose(@pins, frame) }}
+  ></button>
 }
 
 view Heading(lane: Lane) {

@@ -8,6 +8,15 @@ import ./lane_row { LaneRow }
 pub view Timeline() {
   live shown = lanes(document.scene, selection.id)
 
+  task reveal_selected {
+    restart on selection.id
+
+    id = selection.id else return
+    await next_draw()
+    Window.scroll_into_view("lane-{id}-opacity")
+    Window.scroll_into_view("lane-{id}-all")
+  }
+
   <div class="timeline">
     <div class="sheet">
       <Ruler/>
