@@ -9,6 +9,7 @@
   --mono: ui-monospace, "SF Mono", Menlo, Consolas, "Liberation Mono", monospace;
   --well: #0c0b12;
   --panel: #17161f;
+  --field: #1f1e2a;
   --line: #2a2836;
   --selection: #8f82ff;
   --playhead: #ff6b8b;
@@ -38,3 +39,42 @@ main h2 {
 .tint-y { --tint: #5fdcae }
 .tint-scale { --tint: #ffd166 }
 .tint-opacity { --tint: #6cc3ff }
+
+main :is(input:not([type="checkbox"]), select) { border-color: var(--line); background-color: var(--field) }
+
+/* A field that has its label inside its border. */
+.field {
+  display: flex;
+  align-items: center;
+  gap: 6px;
+  height: 30px;
+  padding: 0 8px;
+  border: 1px solid var(--line);
+  border-radius: var(--radius);
+  background: var(--field);
+  color: var(--muted-foreground);
+}
+
+.field, .field label { font-size: 12px; font-weight: 400 }
+.field:has(input:focus) { border-color: var(--selection) }
+.field:has(:invalid) { border-color: var(--playhead) }
+
+main .field input {
+  flex: 1;
+  width: 0;
+  min-width: 0;
+  height: 100%;
+  min-height: 0;
+  padding: 0;
+  border: 0;
+  border-radius: 0;
+  outline: none;
+  appearance: textfield;
+  background: none;
+  box-shadow: none;
+  color: var(--foreground);
+  font-size: 13px;
+  text-align: right;
+}
+
+.field input::-webkit-inner-spin-button { display: none }

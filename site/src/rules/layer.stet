@@ -18,8 +18,6 @@ pub fn Property.shown(self, value: F64) -> F64 {
   if self == :opacity { within(value, 0.0, 100.0) } else { value }
 }
 
-pub fn Property.limited(self, value: F64) -> Amount { within(value, @least, @most) }
-
 pub table Kind | label: Str {
   box          | "Box"
   text         | "Label"
@@ -81,6 +79,11 @@ pub fn Layer.track(self, property: Property) -> edit Track {
 
 pub fn Layer.shown_at(self, property: Property, frame: Frame) -> Amount {
   property.shown(@track(property).value_at(frame))
+}
+
+// A value beyond the property's limits is brought within them.
+pub fn Layer.set(edit self, property: Property, frame: Frame, value: F64) {
+  @track(property).set_value(frame, within(value, property.least, property.most))
 }
 
 pub fn Layer.animated(self) -> List<Property> {

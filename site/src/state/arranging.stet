@@ -27,6 +27,10 @@ pub fn move(id: Id, place: Place) {
   }
 }
 
+pub fn rename(id: Id, name: Str) {
+  if not name.is_blank() { document.change_layer(id, layer => layer.name = name.trim()) }
+}
+
 pub fn group() {
   id = selection.id else return
   document.change(scene => selection.select(regroup.group(edit scene, id, playback.frame)))

@@ -24,6 +24,22 @@ pub fn add_keys_at_playhead() {
   )
 }
 
+pub fn toggle_key(id: Id, property: Property) {
+  playback.pause()
+  document.change_layer(id, layer => {
+    edit track = layer.track(property)
+    if track.has_key(playback.frame) {
+      track.remove_key(playback.frame)
+    } else {
+      track.add_key(playback.frame)
+    }
+  })
+}
+
+pub fn set_value(id: Id, property: Property, value: F64) {
+  document.change_layer(id, layer => layer.set(property, playback.frame, value))
+}
+
 pub fn delete_selected() {
   document.change(scene => retime.remove(edit scene, selection.pins))
   selection.select_pins([])

@@ -1,8 +1,14 @@
 // Arranges the panels.
 import extra/panes { Pane, Panes }
 import ./dock { Dock }
+import ./inspector { Inspector }
 import ./layer_tree { LayerTree }
 import ./stage { Stage }
+
+const columns = [
+  Pane { label: "Editor pane", least: 520 },
+  Pane { label: "Inspector pane", size: 292, least: 280 },
+]
 
 const rows = [
   Pane { label: "Upper pane", least: 160 },
@@ -15,6 +21,14 @@ const upper = [
 ]
 
 pub view Workspace() {
+  <Panes panes={columns}>
+    view pane(index) {
+      if index == 0 { <Editor/> } else { <Inspector/> }
+    }
+  </Panes>
+}
+
+view Editor() {
   <Panes panes={rows} is_stacked>
     view pane(index) {
       if index == 0 { <Upper/> } else { <Dock/> }

@@ -1,0 +1,100 @@
+// The panel that edits the selected layer.
+import ../rules/layer { Id, Layer, Property }
+import ../rules/scene { Place }
+import ../state/arranging
+import ../state/document
+import ../state/keyframing
+import ../state/playback
+import ../state/selection
+import ./look_fields { LookFields }
+
+pub view Inspector() {
+  <aside aria-label="Inspector">
+    if selection.layer is some(layer) {
+      <Details key={layer.id} layer={layer}/>
+    } else {
+      <Welcome/>
+    }
+  </aside>
+}
+
+view Details(layer: Layer) {
+  <section class="identity">
+    <label>
+      "{layer.kind.label} name"
+      <input value={layer.name} maxlength="60" on.change={arranging.rename(layer.id, value)}/>
+    </label>
+    <ParentField id={layer.id}/>
+  </section>
+  <section>
+    <h2>"On frame {playback.frame}"</h2>
+    <div class="properties">
+      for property in Property.all { <PropertyField layer={layer} property={property}/> }
+    </div>
+    if layer.key_frames().size < 2 {
+      <p class="hint">
+        "To make a move, press a diamond, go to another frame and change that value."
+      </p>
+    }
+  </section>
+  <section><h2>"Look"</h2><LookFields layer={layer}/></section>
+}
+
+view ParentField(id: Id) {
+  live parent = document.scene.parent(id)
+  live choices = document.scene.layers.filter(it => not document.scene.lineage(it.id).has(id))
+
+  <label>
+    "Parent"
+    <select value={@parent} on.change={arranging.move(id, Place { parent: value })}>
+      <option value="">"The stage"</option>
+      for choice in @choices {
+        <option value={choice.id}>{describe(choice)}</option>
+      }
+    </select>
+  </label>
+}
+
+// Several layers may have one name, as each row's avatar does.
+fn describe(layer: Layer) -> Text {
+  parent = document.scene.parent(layer.id) else return layer.name
+  "{layer.name}, in {document.scene.layer(parent)?.name else ""}"
+}
+
+view PropertyField(layer: Layer, property: Property) {
+  live shown = layer.shown_at(property, playback.frame).round_to(1)
+  live has_key = layer.track(property).has_key(playback.frame)
+
+  <div class="field tint-{property.name}" class.animated={layer.track(property).is_animated()}>
+    <label for="value-{property.name}">{property.label}</label>
+    <input
+      id="value-{property.name}"
+      type="number"
+      step="any"
+      value={@shown}
+      on.focus={playback.pause()}
+      on.change={keyframing.set_value(layer.id, property, value)}
+    />
+    <button
+      class="plain diamond"
+      aria-label="{property.label} keyframe"
+      aria-pressed={@has_key}
+      data-tip={if @has_key { "Remove this keyframe" } else { "Add a keyframe here" }}
+      on.click={keyframing.toggle_key(layer.id, property)}
+    ></button>
+  </div>
+}
+
+view Welcome() {
+  <section>
+    <h2>"Nothing selected"</h2>
+    <ol>
+      <li><strong>"Draw"</strong>" boxes and labels, or click one on the stage."</li>
+      <li>
+        <strong>"Pin"</strong>" a value with its diamond, then go to another frame and change it."
+      </li>
+      <li><strong>"Stagger"</strong>" one item's move across its whole list."</li>
+      <li><strong>"Hand off"</strong>" the delays, durations and curves."</li>
+    </ol>
+  </section>
+}

@@ -1,0 +1,79 @@
+// The fields for all that isn't animated.
+import ../rules/layer { Layer, Look }
+import ../state/document
+
+pub view LookFields(layer: Layer) {
+  fn restyle(change: fn(edit Look)) { document.change_layer(layer.id, it => change(edit it.look)) }
+
+  look = layer.look
+
+  <div class="fields">
+    if layer.kind == :text {
+      <label class="field whole">
+        "Words"
+        <input
+          id="words"
+          value={look.words}
+          maxlength="200"
+          on.change={restyle(it => it.words = value)}
+        />
+      </label>
+      <label class="field">
+        "Size"
+        <input
+          type="number"
+          value={look.font_size}
+          on.change={restyle(it => it.font_size = value)}
+        />
+      </label>
+    }
+    if layer.kind == :box {
+      <label class="field">
+        "Radius"
+        <input type="number" value={look.radius} on.change={restyle(it => it.radius = value)}/>
+      </label>
+    }
+    if layer.kind != :group {
+      <label class="field">
+        "Color" <input type="color" value={look.color} on.change={restyle(it => it.color = value)}/>
+      </label>
+    }
+    <label class="field">
+      "Width" <input type="number" value={look.width} on.change={restyle(it => it.width = value)}/>
+    </label>
+    <label class="field">
+      "Height"
+      <input type="number" value={look.height} on.change={restyle(it => it.height = value)}/>
+    </label>
+    match layer.kind {
+      :box => <Toggle
+        label="Shadow"
+        is_on={look.has_shadow}
+        on.flip={restyle(it => it.has_shadow = value)}
+      />
+      :text => {
+        <Toggle label="Bold" is_on={look.is_bold} on.flip={restyle(it => it.is_bold = value)}/>
+        <Toggle
+          label="Centered"
+          is_on={look.is_centered}
+          on.flip={restyle(it => it.is_centered = value)}
+        />
+      }
+      :group => {}
+    }
+  </div>
+}
+
+// Space is a switch's only key, so it's kept from the shortcuts.
+view Toggle(label: Str, is_on: Bool, on.flip: Bool) {
+  <label>
+    <input
+      type="checkbox"
+      role="switch"
+      checked={is_on}
+      on.change={on.flip(checked)}
+      on.keydown.space={event.stop_propagation()}
+    />
+    {label}
+  </label>
+}
