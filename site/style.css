@@ -12,6 +12,8 @@
   --field: #1f1e2a;
   --line: #2a2836;
   --selection: #8f82ff;
+  --earlier: #ff7a9c;
+  --later: #35c3f2;
   --playhead: #ff6b8b;
 }
 

@@ -1,4 +1,4 @@
-import test_tabs { open_tab, role, wait }
+import test_tabs { css, open_tab, role, wait }
 import ./helpers { drawn, enter, go_to, transform_of }
 
 with test_tabs
@@ -40,4 +40,14 @@ test "a scene can be shortened as far as its last keyframe" {
   enter(tab, "Length in frames", "10")
   expect tab.is_visible("There are keyframes up to frame 48.")
   expect tab.value("Length in frames") == "50"
+}
+
+test "ghosts show nearby frames while scrubbing, but not while playing" {
+  tab = open_tab("/")
+  go_to(tab, 21)
+  expect tab.attribute(css("[data-ghost='Dialog 9']"), "transform") == "translate(220 56) scale(1)"
+  trail = try tab.attribute(css(".trail"), "d")
+  expect trail.starts_with("M400 330h0") and trail.ends_with("M400 250h0")
+  tab.click(each("Play", "Ghosts of nearby frames"))
+  expect tab.count(css("[data-ghost]")) == 0
 }

@@ -13,6 +13,11 @@ pub fn Area.corner(self) -> Point { Point { x: @x, y: @y } }
 pub fn Area.far_corner(self) -> Point { Point { x: @x + @width, y: @y + @height } }
 pub fn Area.center(self) -> Point { Point { x: @x + @width / 2.0, y: @y + @height / 2.0 } }
 
+pub fn Area.is_near(self, other: Area, tolerance: F64) -> Bool {
+  gaps = [@x - other.x, @y - other.y, @width - other.width, @height - other.height]
+  gaps.all(gap => gap.abs() <= tolerance)
+}
+
 pub fn Area.has(self, point: Point) -> Bool {
   @x <= point.x <= @x + @width and @y <= point.y <= @y + @height
 }
@@ -32,6 +37,8 @@ pub fn Pose.inward(self, point: Point) -> Point {
 
 // Whether everything in the layer is squeezed into about one point.
 pub fn Pose.is_collapsed(self) -> Bool { @scale < 0.01 }
+
+pub fn Pose.is_visible(self) -> Bool { @opacity >= 0.01 and not @is_collapsed() }
 
 // The pose of a child that has the pose `inner` inside this one.
 pub fn Pose.holding(self, inner: Pose) -> Pose {

@@ -33,7 +33,7 @@ pub fn reparent(edit scene: Scene, id: Id, place: Place, playhead: Frame) {
 pub fn is_in_place(before: Scene, after: Scene, id: Id, frame: Frame) -> Bool {
   a = before.area_at(id, frame) else return false
   b = after.area_at(id, frame) else return false
-  [a.x - b.x, a.y - b.y, a.width - b.width, a.height - b.height].all(gap => gap.abs() <= 0.001)
+  a.is_near(b, 0.001)
 }
 
 // Whether a layer has the same place and opacity in two scenes, on every frame.

@@ -6,24 +6,25 @@ import ./keyframing
 import ./playback
 import ./selection
 
-pub table Command | label: Str               | keys: Keys {
-  play            | "Play or pause"          | "space"
-  step_back       | "Previous frame"         | "left"
-  step_on         | "Next frame"             | "right"
-  rewind          | "Go to the start"        | "home"
-  previous_key    | "Previous keyframe"      | ","
-  next_key        | "Next keyframe"          | "."
-  add_keys        | "Add a keyframe"         | "k"
-  earlier         | "Move keyframes earlier" | "["
-  later           | "Move keyframes later"   | "]"
-  delete_keys     | "Delete keyframes"       | "delete"
-  group           | "Group"                  | "mod+g"
-  ungroup         | "Ungroup"                | "mod+shift+g"
-  duplicate       | "Duplicate"              | "mod+d"
-  delete_layer    | "Delete layer"           | "delete"
-  undo            | "Undo"                   | "mod+z"
-  redo            | "Redo"                   | "mod+shift+z"
-  cancel          | "Cancel or deselect"     | "escape"
+pub table Command | label: Str                | keys: Keys {
+  play            | "Play or pause"           | "space"
+  step_back       | "Previous frame"          | "left"
+  step_on         | "Next frame"              | "right"
+  rewind          | "Go to the start"         | "home"
+  ghosts          | "Ghosts of nearby frames" | "o"
+  previous_key    | "Previous keyframe"       | ","
+  next_key        | "Next keyframe"           | "."
+  add_keys        | "Add a keyframe"          | "k"
+  earlier         | "Move keyframes earlier"  | "["
+  later           | "Move keyframes later"    | "]"
+  delete_keys     | "Delete keyframes"        | "delete"
+  group           | "Group"                   | "mod+g"
+  ungroup         | "Ungroup"                 | "mod+shift+g"
+  duplicate       | "Duplicate"               | "mod+d"
+  delete_layer    | "Delete layer"            | "delete"
+  undo            | "Undo"                    | "mod+z"
+  redo            | "Redo"                    | "mod+shift+z"
+  cancel          | "Cancel or deselect"      | "escape"
 }
 
 pub live available = Command.all.filter(it => can_run(it)).map(shortcut_for)
@@ -49,6 +50,7 @@ pub fn run(command: Command) {
     :step_back => playback.go_to(playback.frame - 1)
     :step_on => playback.go_to(playback.frame + 1)
     :rewind => playback.go_to(0)
+    :ghosts => playback.toggle_ghosts()
     :previous_key => keyframing.go_to_previous_key()
     :next_key => keyframing.go_to_next_key()
     :add_keys => keyframing.add_keys_at_playhead()

@@ -17,8 +17,10 @@ const hold_seconds = 0.5
 var wanted_frame: Frame = opening_frame
 pub var is_playing = false
 pub var speed = Speed.full
+pub var wants_ghosts = true
 
 pub live frame: Frame = min(@wanted_frame, document.length)
+pub live shows_ghosts = @wants_ghosts and not @is_playing
 
 pub fn go_to(frame: Int) {
   pause()
@@ -33,6 +35,8 @@ pub fn toggle() {
 }
 
 pub fn set_speed(chosen: Speed) { @speed = chosen }
+
+pub fn toggle_ghosts() { @wants_ghosts = not @wants_ghosts }
 
 task play {
   run while @is_playing

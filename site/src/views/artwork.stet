@@ -42,7 +42,7 @@ view Box(look: Look) {
   />
 }
 
-view Words(look: Look) {
+pub view Words(look: Look) {
   <text
     x={if look.is_centered { F64(look.width) / 2.0 } else { 0.0 }}
     y={F64(look.height) / 2.0}

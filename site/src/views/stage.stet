@@ -1,6 +1,8 @@
 import ../rules/scene { stage_height, stage_width }
 import ../state/playback
+import ../state/selection
 import ./artwork { Artwork }
+import ./onion_skin { Ghosts, Trail }
 
 const margin = 24.0
 const view_width = stage_width + 2.0 * margin
@@ -19,6 +21,10 @@ pub view Stage() {
         <rect width={stage_width} height={stage_height} fill="#f3f2f9"/>
         <Artwork parent={none} frame={playback.frame}/>
       </svg>
+      if playback.shows_ghosts {
+        <Ghosts/>
+        if selection.id is some(id) { <Trail id={id}/> }
+      }
     </svg>
   </div>
 }

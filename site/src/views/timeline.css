@@ -23,7 +23,8 @@
 
 .heading .hint { padding-left: 14px; font-size: 11px }
 .ruler { position: relative; height: 27px; font: 11px/27px var(--mono); cursor: ew-resize; touch-action: none }
-.tick { position: absolute; padding-left: 4px; border-left: 1px solid var(--line); color: var(--muted-foreground) }
+.tick { position: absolute; translate: -50% 0; color: var(--muted-foreground) }
+.tick.covered { opacity: 0 }
 
 .thumb {
   position: absolute;

@@ -59,7 +59,13 @@ view Ruler() {
       on.pointercancel={@is_scrubbing = false}
     >
       for frame in ticks(document.length) {
-        <span class="tick" style.left="{percent(frame)}%">{milliseconds(frame)}</span>
+        <span
+          class="tick"
+          class.covered={percent(frame - playback.frame).abs() < 5.0}
+          style.left="{percent(frame)}%"
+        >
+          {milliseconds(frame)}
+        </span>
       }
       <div class="thumb" style.left="{percent(playback.frame)}%">
         {milliseconds(playback.frame)}

@@ -3,9 +3,11 @@ import ../rules/move { FrameCount, milliseconds }
 import ../rules/scene { Refusal }
 import ../state/document
 import ../state/playback { Speed }
+import ./command_button { CommandButton }
 
 pub view Transport() {
   <div class="transport">
+    <CommandButton command={:previous_key} icon={icons.skip_back}/>
     <button
       class="primary icon play"
       aria-label={if playback.is_playing { "Pause" } else { "Play" }}
@@ -13,6 +15,7 @@ pub view Transport() {
     >
       <Icon name={if playback.is_playing { icons.pause } else { icons.play }}/>
     </button>
+    <CommandButton command={:next_key} icon={icons.skip_forward}/>
     <span class="clock" role="timer">"{milliseconds(playback.frame)} ms"</span>
     <span class="counter">
       "Frame"
@@ -42,6 +45,8 @@ pub view Transport() {
         </button>
       }
     </div>
+    <CommandButton command={:ghosts} icon={icons.ghost} aria-pressed={playback.wants_ghosts}/>
+    <CommandButton command={:add_keys} icon={icons.diamond_plus}/>
   </div>
 }
 
