@@ -1,0 +1,40 @@
+import ./scene { box, outline }
+import ./track { Track, pinned, track_of }
+
+// The card covers 200 by 80 pixels from (50, 30), and is invisible on frame 0.
+fn doubled() -> Scene {
+  var scene = Scene()
+  opacity = track_of([(0, 0.0), (10, 100.0)])
+  scene.add(Layer { ..box("card", x: 100.0, y: 50.0), scale: Track(200.0), opacity })
+  scene
+}
+
+const patch = Area { x: 70.0, y: 40.0, width: 60.0, height: 20.0 }
+
+test "a box is drawn where it was asked for, inside whatever solid box is there" {
+  (frame, expected) = each((10, "card .Box 1"), (5, "card Box 1"))
+  var scene = doubled()
+  id = draw(edit scene, :box, patch, frame)
+  expect outline(scene) == expected and scene.area_at(id, frame) == patch
+  expect layer_at(scene, patch.center(), frame) == id
+}
+
+expect layer_at(doubled(), patch.center(), 0) is none
+
+test "a layer and its corner follow the pointer inside a scaled parent" {
+  var scene = doubled()
+  id = draw(edit scene, :box, patch, 10)
+  slide(edit scene, id, Point { x: 10.0, y: -4.0 }, 10)
+  expect scene.area_at(id, 10) == Area { ..patch, x: 80.0, y: 36.0 }
+  scale_to(edit scene, id, Point { x: 170.0, y: 26.0 }, 10)
+  expect scene.area_at(id, 10) == Area { x: 50.0, y: 26.0, width: 120.0, height: 40.0 }
+  resize(edit scene, id, Point { x: 30.0, y: 6.0 }, 10)
+  expect scene.area_at(id, 10)?.far_corner() == Point { x: 200.0, y: 72.0 }
+}
+
+test "a slide across adds no keyframe to Y" {
+  var scene = Scene()
+  id = scene.add(Layer { ..box("card"), x: track_of([(0, 0.0)]), y: track_of([(0, 0.0)]) })
+  slide(edit scene, id, Point { x: 30.0, y: 0.0 }, 8)
+  expect pinned(scene.layers[0].x) == [(0, 0.0), (8, 30.0)] and scene.layers[0].y.frames() == [0]
+}
