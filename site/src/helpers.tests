@@ -44,3 +44,15 @@ pub fn keyframes(tab: BrowserTab, name: Str) -> List<Int> {
 pub fn graph(tab: BrowserTab, name: Str) -> Text? {
   tab.attribute(css("[data-lane='{name}'] polyline"), "points")
 }
+
+// Presses at one point of a drawing and moves to another, without letting go.
+pub fn pull(tab: BrowserTab, target: Str, from: (F64, F64), to: (F64, F64)) {
+  tab.point_at(target, from.0, from.1)
+  tab.pointer_down()
+  tab.point_at(target, to.0, to.1)
+}
+
+pub fn sweep(tab: BrowserTab, target: Str, from: (F64, F64), to: (F64, F64)) {
+  pull(tab, target, from, to)
+  tab.pointer_up()
+}

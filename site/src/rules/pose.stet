@@ -2,6 +2,8 @@
 
 pub data Point { x: F64, y: F64 }
 
+pub fn Point.distance_to(self, other: Point) -> F64 { (@x - other.x).hypot(@y - other.y) }
+
 pub data Area { x: F64, y: F64, width: F64, height: F64 }
 
 // The area that has these opposite corners.

@@ -29,7 +29,7 @@ pub fn draw(edit scene: Scene, kind: Kind, area: Area, frame: Frame) -> Id {
 }
 
 table usual_look(kind: Kind) -> Look {
-  :text => Look { width: 120, height: 24, words: "Label", font_size: 17 }
+  :text => Look { width: 120, height: 24, font_size: 17 }
   else  => Look { width: 120, height: 80, color: hex(0x9d92ff), radius: 12 }
 }
 
@@ -77,7 +77,7 @@ pub fn scale_to(edit scene: Scene, id: Id, point: Point, frame: Frame) {
   center = scene.area_at(id, frame)?.center() else return
   parent = scene.pose_at(scene.parent(id), frame)
   if parent.is_collapsed() { return }
-  reach = (point.x - center.x).hypot(point.y - center.y) / parent.scale
+  reach = point.distance_to(center) / parent.scale
   scene.change_layer(id, layer => {
     full_reach = F64(layer.look.width).hypot(F64(layer.look.height)) / 2.0
     layer.set(:scale, frame, (100.0 * reach / full_reach).round())

@@ -4,6 +4,7 @@ import ./arranging
 import ./document
 import ./keyframing
 import ./playback
+import ./pointing
 import ./selection
 
 pub table Command | label: Str                | keys: Keys {
@@ -18,6 +19,13 @@ pub table Command | label: Str                | keys: Keys {
   earlier         | "Move keyframes earlier"  | "["
   later           | "Move keyframes later"    | "]"
   delete_keys     | "Delete keyframes"        | "delete"
+  select_tool     | "Select"                  | "v"
+  box_tool        | "Box"                     | "b"
+  label_tool      | "Label"                   | "t"
+  nudge_left      | "Nudge left"              | "shift+left"
+  nudge_right     | "Nudge right"             | "shift+right"
+  nudge_up        | "Nudge up"                | "shift+up"
+  nudge_down      | "Nudge down"              | "shift+down"
   group           | "Group"                   | "mod+g"
   ungroup         | "Ungroup"                 | "mod+shift+g"
   duplicate       | "Duplicate"               | "mod+d"
@@ -57,6 +65,13 @@ pub fn run(command: Command) {
     :earlier => keyframing.shift_selected(-1)
     :later => keyframing.shift_selected(1)
     :delete_keys => keyframing.delete_selected()
+    :select_tool => pointing.pick_tool(none)
+    :box_tool => pointing.pick_tool(:box)
+    :label_tool => pointing.pick_tool(:text)
+    :nudge_left => pointing.nudge(:x, -1.0)
+    :nudge_right => pointing.nudge(:x, 1.0)
+    :nudge_up => pointing.nudge(:y, -1.0)
+    :nudge_down => pointing.nudge(:y, 1.0)
     :group => arranging.group()
     :ungroup => arranging.ungroup()
     :duplicate => arranging.duplicate()
@@ -69,6 +84,7 @@ pub fn run(command: Command) {
 
 fn cancel() {
   if document.is_dragging { return document.cancel_drag() }
+  if pointing.tool is not none { return pointing.pick_tool(none) }
   selection.select(if selection.pins.is_empty() { none } else { selection.id })
 }
 

@@ -11,7 +11,7 @@ pub type Target = keyframe(Frame) | bar(Frame, Frame) | nothing
 // A press that strays by fewer pixels than this is still a click.
 const slack = 3.0
 
-data Press { target: Target, pins: List<Pin>, x: F64, has_moved: Bool = false }
+data Press { target: Target, pins: List<Pin>, pointer: Int, x: F64, has_moved: Bool = false }
 
 var held: Press? = none
 
@@ -24,14 +24,14 @@ pub fn press(lane: Lane, target: Target, event: PointerEvent) {
     :nothing => List<Pin>()
   }
 
-  @held = Press { target, pins, x: event.client_x }
+  @held = Press { target, pins, pointer: event.id, x: event.client_x }
   document.begin_drag()
 }
 
 pub fn drag(event: PointerEvent, pointed: Frame) {
-  pressed = copy @held else return
+  pressed = press_of(event) else return
   distance = event.client_x - pressed.x
-  if not document.is_dragging or (not pressed.has_moved and distance.abs() < slack) { return }
+  if not pressed.has_moved and distance.abs() < slack { return }
   @held = Press { ..pressed, has_moved: true }
 
   frames = pressed.pins.map(pin => pin.frame)
@@ -43,8 +43,8 @@ pub fn drag(event: PointerEvent, pointed: Frame) {
 
 // Returns whether the press was a plain click.
 pub fn release(lane: Lane, event: PointerEvent, pointed: Frame) -> Bool {
-  pressed = @held.take() else return false
-  if not document.is_dragging { return false }
+  pressed = press_of(event) else return false
+  @held = none
   document.finish_drag()
   if not pressed.has_moved { click(lane, pressed.target, event.shift, pointed) }
   if event.shift { return false }
@@ -57,6 +57,12 @@ pub fn release(lane: Lane, event: PointerEvent, pointed: Frame) -> Bool {
 pub fn cancel() {
   @held = none
   document.cancel_drag()
+}
+
+// A press is forgotten once its drag has been abandoned, as by Escape or Undo.
+fn press_of(event: PointerEvent) -> Press? {
+  if not document.is_dragging { @held = none }
+  if @held?.pointer == event.id { @held } else { none }
 }
 
 fn click(lane: Lane, target: Target, adds: Bool, pointed: Frame) {

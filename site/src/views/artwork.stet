@@ -15,7 +15,7 @@ pub view Artwork(parent: Id?, frame: Frame) {
     <g data-layer={layer.name} transform={transform(pose)} opacity={short(pose.opacity, places: 3)}>
       match layer.kind {
         :box => <Box look={layer.look}/>
-        :text => <Words look={layer.look}/>
+        :text => <Words layer={layer}/>
         :group => {}
       }
       <Artwork parent={layer.id} frame={frame}/>
@@ -42,7 +42,10 @@ view Box(look: Look) {
   />
 }
 
-pub view Words(look: Look) {
+// A label with no words shows its name, so that it can't be lost.
+pub view Words(layer: Layer) {
+  look = layer.look
+
   <text
     x={if look.is_centered { F64(look.width) / 2.0 } else { 0.0 }}
     y={F64(look.height) / 2.0}
@@ -51,6 +54,6 @@ pub view Words(look: Look) {
     class.bold={look.is_bold}
     class.centered={look.is_centered}
   >
-    {look.words}
+    if look.words.is_blank() { {layer.name} } else { {look.words} }
   </text>
 }

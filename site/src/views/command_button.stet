@@ -1,10 +1,16 @@
 import icons { Icon }
 import ../state/commands { Command }
 
-// A button that shows only an icon. Its tooltip has the command's name and keys.
-pub view CommandButton(command: Command, icon: icons.Drawing, ...button) {
+// Its tooltip has the command's name and keys.
+pub view CommandButton(
+  command: Command,
+  icon: icons.Drawing,
+  shows_label: Bool = false,
+  ...button,
+) {
   <button
-    class="ghost icon"
+    class="ghost"
+    class.icon={not shows_label}
     aria-label={command.label}
     data-tip={command.label}
     data-tip-keys={spelled(command.keys)}
@@ -13,6 +19,7 @@ pub view CommandButton(command: Command, icon: icons.Drawing, ...button) {
     ...
   >
     <Icon name={icon}/>
+    if shows_label { <span class="wide-only">{command.label}</span> }
   </button>
 }
 

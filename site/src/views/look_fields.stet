@@ -14,6 +14,7 @@ pub view LookFields(layer: Layer) {
         <input
           id="words"
           value={look.words}
+          placeholder={layer.name}
           maxlength="200"
           on.change={restyle(it => it.words = value)}
         />

@@ -18,7 +18,7 @@ pub view Ghosts() {
       opacity={short(nearness * (0.4 + 0.6 * ghost.pose.opacity))}
     >
       if layer.kind == :text {
-        <Words look={layer.look}/>
+        <Words layer={layer}/>
       } else {
         <rect width={layer.look.width} height={layer.look.height} rx={corner_radius(layer.look)}/>
       }

@@ -1,22 +1,30 @@
+import ../rules/pose { Area, Point }
 import ../rules/scene { stage_height, stage_width }
+import ../state/document
 import ../state/playback
+import ../state/pointing
 import ../state/selection
 import ./artwork { Artwork }
 import ./onion_skin { Ghosts, Trail }
 
-const margin = 24.0
+const margin = 20.0
 const view_width = stage_width + 2.0 * margin
 const view_height = stage_height + 2.0 * margin
 
 pub view Stage() {
-  <div class="stage">
+  <div class="stage" class.drawing={pointing.tool is not none}>
     <svg
       id="stage"
       role="img"
       tabindex="-1"
       aria-label="Stage"
       viewBox="{-margin} {-margin} {view_width} {view_height}"
+      on.pointerdown={pointing.press(event, point_of(event))}
+      on.pointermove={pointing.drag(event, point_of(event))}
+      on.pointerup={pointing.release(event, point_of(event))}
+      on.pointercancel={pointing.cancel()}
     >
+      // This inner drawing clips the layers to the stage.
       <svg width={stage_width} height={stage_height}>
         <rect width={stage_width} height={stage_height} fill="#f3f2f9"/>
         <Artwork parent={none} frame={playback.frame}/>
@@ -25,6 +33,31 @@ pub view Stage() {
         <Ghosts/>
         if selection.id is some(id) { <Trail id={id}/> }
       }
+      if not playback.is_playing and selection.id is some(id) {
+        if document.scene.area_at(id, playback.frame) is some(area) { <Handles area={area}/> }
+      }
     </svg>
+    if document.scene.layers.is_empty() {
+      <p class="invitation">"Choose Box or Label above, and drag here to draw it."</p>
+    }
   </div>
+}
+
+view Handles(area: Area) {
+  corner = area.far_corner()
+
+  <rect class="outline" x={area.x} y={area.y} width={area.width} height={area.height}/>
+  <circle class="handle" cx={area.x} cy={area.y} r="5.5"><title>"Scale"</title></circle>
+  <rect class="handle" x={corner.x - 5.0} y={corner.y - 5.0} width="10" height="10">
+    <title>"Resize"</title>
+  </rect>
+}
+
+// The drawing is as large as fits in its element, and is centered there.
+fn point_of(event: PointerEvent) -> Point {
+  zoom = max(min(event.width / view_width, event.height / view_height), 0.01)
+  Point {
+    x: stage_width / 2.0 + (event.x - event.width / 2.0) / zoom,
+    y: stage_height / 2.0 + (event.y - event.height / 2.0) / zoom,
+  }
 }

@@ -11,3 +11,7 @@ h1 { display: flex; align-items: center; gap: 8px; margin: 0; font-size: 14px }
 img { width: 26px; height: 26px }
 .cluster { display: flex; align-items: center; gap: 3px }
 .last { margin-left: auto }
+
+@media (width >= 900px) {
+  h1 { width: 214px }
+}

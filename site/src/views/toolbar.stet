@@ -1,12 +1,37 @@
 import icons
+import ../state/pointing
 import ./command_button { CommandButton }
 
 pub view Toolbar() {
   <header>
     <h1><img src="/icon.svg" alt=""/><span class="wide-only">"Motion Keyframer"</span></h1>
+    <Tools/>
     <div class="cluster last">
       <CommandButton command={:undo} icon={icons.undo_2}/>
       <CommandButton command={:redo} icon={icons.redo_2}/>
     </div>
   </header>
+}
+
+view Tools() {
+  <div class="cluster" role="group" aria-label="Tools">
+    <CommandButton
+      command={:select_tool}
+      icon={icons.mouse_pointer_2}
+      shows_label
+      aria-pressed={pointing.tool is none}
+    />
+    <CommandButton
+      command={:box_tool}
+      icon={icons.square}
+      shows_label
+      aria-pressed={pointing.tool == :box}
+    />
+    <CommandButton
+      command={:label_tool}
+      icon={icons.case_sensitive}
+      shows_label
+      aria-pressed={pointing.tool == :text}
+    />
+  </div>
 }

@@ -1,0 +1,66 @@
+import test_tabs { css, open_tab }
+import ./helpers { drawn, go_to, is_inside, keyframes, pull, selected, sweep, transform_of }
+
+with test_tabs
+
+fn stage() -> Text { css("#stage") }
+
+test "a box and a label nest in what they're drawn on" {
+  tab = open_tab("/")
+  tab.click("Box")
+  sweep(tab, stage(), (180.0, 200.0), (30.0, 100.0))
+  expect transform_of(tab, "Box 1") == "translate(30 100) scale(1)"
+  expect (tab.value("Width"), tab.value("Height")) == ("150", "100")
+
+  tab.press("t")
+  sweep(tab, stage(), (50.0, 130.0), (50.0, 130.0))
+  for key in ["o", "k", "enter"] { tab.press(key) }
+  expect tab.texts(drawn("Label 1")) == ["ok"] and is_inside(tab, "Label 1", "Box 1")
+  expect transform_of(tab, "Label 1") == "translate(20 30) scale(1)"
+}
+
+test "the selected layer is dragged by its contents, but a click selects those" {
+  tab = open_tab("/")
+  go_to(tab, 50)
+  sweep(tab, stage(), (300.0, 90.0), (340.0, 70.0))
+  expect transform_of(tab, "Dialog") == "translate(260 36) scale(1)"
+  expect keyframes(tab, "Dialog Y") == [0, 30, 50] and keyframes(tab, "Dialog X") == []
+  sweep(tab, stage(), (340.0, 70.0), (341.0, 70.0))
+  expect selected(tab) == ["Title"]
+  tab.press("shift+down")
+  expect transform_of(tab, "Title") == "translate(24 23) scale(1)"
+}
+
+test "one handle resizes, and the other scales" {
+  tab = open_tab("/")
+  go_to(tab, 30)
+  sweep(tab, stage(), (580.0, 444.0), (620.0, 456.0))
+  expect (tab.value("Width"), tab.value("Height")) == ("400", "400")
+  sweep(tab, stage(), (220.0, 56.0), (320.0, 156.0))
+  expect transform_of(tab, "Dialog") == "translate(320 156) scale(0.5)"
+}
+
+test "a drawing that's interrupted leaves nothing behind" {
+  tab = open_tab("/")
+  tab.click("Box")
+  pull(tab, stage(), (30.0, 100.0), (180.0, 200.0))
+  expect tab.count(drawn("Box 1")) == 1
+  tab.press("escape")
+  tab.pointer_up()
+  tab.finger_down(stage(), 30.0, 100.0)
+  tab.finger_move(stage(), 90.0, 200.0)
+  expect tab.count(drawn("Box 1")) == 1
+  tab.cancel_touch()
+  expect tab.count(drawn("Box 1")) == 0 and tab.is_disabled("Undo")
+}
+
+test "a layer that's deleted while it's being dragged stays deleted" {
+  tab = open_tab("/")
+  pull(tab, stage(), (400.0, 400.0), (420.0, 400.0))
+  tab.press("delete")
+  tab.point_at(stage(), 440.0, 400.0)
+  tab.pointer_up()
+  expect tab.count(drawn("Dialog")) == 0
+  tab.click("Undo")
+  expect tab.value("X") == "220"
+}
