@@ -45,7 +45,8 @@ test "a scene can be shortened as far as its last keyframe" {
 test "ghosts show nearby frames while scrubbing, but not while playing" {
   tab = open_tab("/")
   go_to(tab, 21)
-  expect tab.attribute(css("[data-ghost='Dialog 9']"), "transform") == "translate(220 56) scale(1)"
+  expect tab.attribute(css("svg svg [data-ghost='Dialog 9']"), "transform")
+    == "translate(220 56) scale(1)"
   trail = try tab.attribute(css(".trail"), "d")
   expect trail.starts_with("M400 330h0") and trail.ends_with("M400 250h0")
   tab.click(each("Play", "Ghosts of nearby frames"))

@@ -6,37 +6,24 @@ import ./scene { Scene }
 
 const offsets = [-9, 9, -6, 6, -3, 3]
 
-// `offset` is in frames from the playhead.
-pub data Ghost { layer: Id, offset: Int, pose: Pose }
+// `offset` is in frames from the playhead, and `pose` is inside the layer's parent.
+pub data Ghost { key offset: Int, pose: Pose }
 
-// A ghost is left out if it's invisible, or if it would only cover the layer itself.
-pub fn ghosts(scene: Scene, playhead: Frame) -> List<Ghost> {
-  var found = List<Ghost>()
-  length = scene.length()
-  for layer in scene.layers {
-    if layer.kind == :group or not is_traced(scene, layer) { continue }
-    now = scene.pose_at(layer.id, playhead)
-    for offset in offsets {
-      if not (0 <= playhead + offset <= length) { continue }
-      pose = scene.pose_at(layer.id, playhead + offset)
-      if pose.is_visible() and (are_apart(layer, pose, now) or not now.is_visible()) {
-        found.push(Ghost { layer: layer.id, offset, pose })
-      }
-    }
-  }
-
-  found
+// Ghosts show only a layer's own motion, since those of all that rides along would be clutter. One
+// is left out if it's invisible, or if it's just where the layer can be seen already.
+pub fn ghosts(layer: Layer, playhead: Frame) -> List<Ghost> {
+  if not layer.is_animated() { return [] }
+  now = layer.pose_at(playhead)
+  offsets.filter_map(offset => {
+    pose = layer.pose_at(try Frame.of(playhead + offset))
+    is_covered = now.is_visible() and layer.area(pose).is_near(layer.area(now), 1.0)
+    if pose.is_visible() and not is_covered { Ghost { offset, pose } } else { none }
+  })
 }
 
-// What only rides along in a box would be clutter. A group draws nothing, so its contents stand in.
-fn is_traced(scene: Scene, layer: Layer) -> Bool {
-  if layer.is_animated() { return true }
-  parent = scene.layer(scene.parent(layer.id) else return false) else return false
-  parent.kind == :group and is_traced(scene, parent)
-}
-
-fn are_apart(layer: Layer, a: Pose, b: Pose) -> Bool {
-  not layer.area(a).is_near(layer.area(b), 1.0)
+// Ghosts fade with their distance from the playhead.
+pub fn Ghost.strength(self) -> F64 {
+  (1.0 - F64(@offset.abs()) / 14.0) * (0.4 + 0.6 * @pose.opacity)
 }
 
 // The layer's center on each frame of its own moves, with its parent held as at the playhead.

@@ -1,24 +1,26 @@
-// Draws a scene's layers on one frame.
+// Draws a scene's layers as they are at the playhead.
 import ../rules/layer { Id, Layer, Look }
-import ../rules/move { Frame }
 import ../rules/numbers { short }
 import ../rules/pose { Pose }
 import ../state/document
+import ../state/playback
+import ./onion_skin { Ghosts }
 
 // Layers are nested here as they are in the scene, so that a group fades as one, as it would in
 // CSS.
-pub view Artwork(parent: Id?, frame: Frame) {
+pub view Artwork(parent: Id?) {
   live layers = document.scene.children(parent)
 
   for layer in @layers {
-    pose = layer.pose_at(frame)
+    pose = layer.pose_at(playback.frame)
+    if playback.shows_ghosts { <Ghosts layer={layer}/> }
     <g data-layer={layer.name} transform={transform(pose)} opacity={short(pose.opacity, places: 3)}>
       match layer.kind {
         :box => <Box look={layer.look}/>
         :text => <Words layer={layer}/>
         :group => {}
       }
-      <Artwork parent={layer.id} frame={frame}/>
+      <Artwork parent={layer.id}/>
     </g>
   }
 }

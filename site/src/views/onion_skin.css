@@ -1,8 +1,9 @@
-.ghost-frame { color: var(--earlier) }
+.ghost-frame { color: var(--earlier); fill-opacity: 0.28 }
 .ghost-frame.later { color: var(--later) }
-.ghost-frame :global(text) { fill: currentColor; fill-opacity: 0.5 }
-rect { fill: currentColor; fill-opacity: 0.03; stroke: currentColor; vector-effect: non-scaling-stroke }
+.outlines .ghost-frame { fill-opacity: 0; stroke-opacity: 0.7 }
 
-path { stroke-linecap: round; vector-effect: non-scaling-stroke }
-.halo { stroke: #fff; stroke-width: 5.5 }
-.trail { stroke: #5b4bdb; stroke-width: 3 }
+rect, path { vector-effect: non-scaling-stroke }
+rect { stroke: currentColor }
+path { stroke-linecap: round }
+.halo { stroke: #fff; stroke-width: 4.5 }
+.trail { stroke: #5b4bdb; stroke-width: 2.5 }

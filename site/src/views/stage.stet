@@ -5,7 +5,7 @@ import ../state/playback
 import ../state/pointing
 import ../state/selection
 import ./artwork { Artwork }
-import ./onion_skin { Ghosts, Trail }
+import ./onion_skin { Tracing }
 
 const margin = 20.0
 const view_width = stage_width + 2.0 * margin
@@ -27,12 +27,9 @@ pub view Stage() {
       // This inner drawing clips the layers to the stage.
       <svg width={stage_width} height={stage_height}>
         <rect width={stage_width} height={stage_height} fill="#f3f2f9"/>
-        <Artwork parent={none} frame={playback.frame}/>
+        <Artwork parent={none}/>
       </svg>
-      if playback.shows_ghosts {
-        <Ghosts/>
-        if selection.id is some(id) { <Trail id={id}/> }
-      }
+      if playback.shows_ghosts and selection.layer is some(layer) { <Tracing layer={layer}/> }
       if not playback.is_playing and selection.id is some(id) {
         if document.scene.area_at(id, playback.frame) is some(area) { <Handles area={area}/> }
       }
