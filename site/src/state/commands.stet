@@ -53,6 +53,8 @@ pub fn can_run(command: Command) -> Bool {
 }
 
 pub fn run(command: Command) {
+  // A drag works on one frame and one selection, so only a command that ends it may interrupt.
+  if document.is_dragging and command is not :cancel | :undo | :delete_layer { return }
   match command {
     :play => playback.toggle()
     :step_back => playback.go_to(playback.frame - 1)

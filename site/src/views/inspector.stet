@@ -6,6 +6,7 @@ import ../state/document
 import ../state/keyframing
 import ../state/playback
 import ../state/selection
+import ./easing { Easing }
 import ./look_fields { LookFields }
 
 pub view Inspector() {
@@ -31,12 +32,8 @@ view Details(layer: Layer) {
     <div class="properties">
       for property in Property.all { <PropertyField layer={layer} property={property}/> }
     </div>
-    if layer.key_frames().size < 2 {
-      <p class="hint">
-        "To make a move, press a diamond, go to another frame and change that value."
-      </p>
-    }
   </section>
+  <section><h2>"Easing"</h2><Easing layer={layer}/></section>
   <section><h2>"Look"</h2><LookFields layer={layer}/></section>
 }
 

@@ -7,7 +7,7 @@ import ./stage { Stage }
 
 const columns = [
   Pane { label: "Editor pane", least: 520 },
-  Pane { label: "Inspector pane", size: 292, least: 280 },
+  Pane { label: "Inspector pane", size: 304, least: 304 },
 ]
 
 const rows = [

@@ -1,0 +1,8 @@
+svg { width: 100%; min-width: 260px; height: 180px; overflow: visible; border-radius: var(--radius); background: var(--well); cursor: grab; touch-action: none }
+rect { fill: #ffffff05; stroke: var(--line) }
+path { fill: none; stroke-linecap: round }
+line { stroke: var(--playhead); stroke-dasharray: 2 3 }
+.arms { stroke: #77748f }
+.line { stroke: var(--selection); stroke-width: 2.5 }
+.now { fill: var(--playhead) }
+.grip { fill: #fff; stroke: var(--well); stroke-width: 2 }
