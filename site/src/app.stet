@@ -1,6 +1,7 @@
 import widgets/toasts
 import widgets/tooltips
 import ./state/commands
+import ./views/dialogs { Dialogs }
 import ./views/toolbar { Toolbar }
 import ./views/workspace { Workspace }
 
@@ -8,6 +9,7 @@ view Page() {
   <div class="app dark" on.keydown={commands.press(event)}>
     <Toolbar/>
     <main><Workspace/></main>
+    <Dialogs/>
     <toasts.ToastList/>
     <tooltips.Tooltips/>
   </div>

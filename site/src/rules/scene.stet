@@ -127,6 +127,12 @@ pub fn Scene.relocate(edit self, id: Id, place: Place) {
   self = changed
 }
 
+// Several layers may have one name, as each row's avatar does, so this gives the parent's too.
+pub fn Scene.describe(self, layer: Layer) -> Text {
+  parent = @parent(layer.id) else return layer.name
+  "{layer.name}, in {@layer(parent)?.name else ""}"
+}
+
 // Numbers a name, so that "Box" gives "Box 1", and "Row 2" may give "Row 3".
 pub fn Scene.unused_name(self, name: Str) -> Text {
   (start, last_word) = name.cut_last(' ')

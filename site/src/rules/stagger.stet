@@ -1,7 +1,7 @@
 // Spreading one layer's move across the list that it's in.
 import ./layer { Id, Layer, Property }
 import ./move { Amount, Conversion, Frame, Shift, last_frame }
-import ./scene { Refusal, Scene, gone }
+import ./scene { Refusal, Scene, gone, stage_height }
 import ./track { Track }
 
 pub type Gap = Int where 0 <= it <= 20
@@ -83,10 +83,21 @@ pub fn models(scene: Scene) -> List<Layer> {
   scene.layers.filter(it => it.is_animated() and scene.children(scene.parent(it.id)).size > 1)
 }
 
-// Guesses which move is meant. That's the selected layer's, its first child's or an ancestor's.
+// Guesses which move is meant. It prefers one in something that looks like a list, and then the one
+// that's nearest the selection.
 pub fn suggest_model(scene: Scene, selected: Id?) -> Id? {
-  candidates = models(scene).map(layer => layer.id)
-  outward = scene.lineage(selected).reversed()
-  nearby = outward[..min(1, outward.size)] + scene.children(selected).map(child => child.id)
-  (nearby + outward + candidates).first_where(id => candidates.has(id))
+  near = scene.lineage(selected)
+  models(scene)
+    .min_by(layer => {
+      lineage = scene.lineage(layer.id)
+      (not has_twin(scene, layer), -lineage.count(id => near.has(id)), lineage.size)
+    })?.id
+}
+
+// A list's items are usually of one kind and height. So are an app and its backdrop, but no list
+// item fills the stage.
+fn has_twin(scene: Scene, layer: Layer) -> Bool {
+  siblings = scene.children(scene.parent(layer.id))
+  F64(layer.look.height) < stage_height
+    and siblings.count(it => it.kind == layer.kind and it.look.height == layer.look.height) > 1
 }

@@ -16,6 +16,7 @@ pub table Command | label: Str                | keys: Keys {
   previous_key    | "Previous keyframe"       | ","
   next_key        | "Next keyframe"           | "."
   add_keys        | "Add a keyframe"          | "k"
+  stagger         | "Stagger"                 | "s"
   earlier         | "Move keyframes earlier"  | "["
   later           | "Move keyframes later"    | "]"
   delete_keys     | "Delete keyframes"        | "delete"
@@ -35,6 +36,9 @@ pub table Command | label: Str                | keys: Keys {
   cancel          | "Cancel or deselect"      | "escape"
 }
 
+pub type Dialog = | stagger
+
+pub var open_dialog: Dialog? = none
 pub live available = Command.all.filter(it => can_run(it)).map(shortcut_for)
 
 pub fn shortcut_for(command: Command) -> shortcuts.Command<Command> {
@@ -64,6 +68,7 @@ pub fn run(command: Command) {
     :previous_key => keyframing.go_to_previous_key()
     :next_key => keyframing.go_to_next_key()
     :add_keys => keyframing.add_keys_at_playhead()
+    :stagger => @open_dialog = :stagger
     :earlier => keyframing.shift_selected(-1)
     :later => keyframing.shift_selected(1)
     :delete_keys => keyframing.delete_selected()
@@ -83,6 +88,8 @@ pub fn run(command: Command) {
     :cancel => cancel()
   }
 }
+
+pub fn close_dialog() { @open_dialog = none }
 
 fn cancel() {
   if document.is_dragging { return document.cancel_drag() }

@@ -46,16 +46,10 @@ view ParentField(id: Id) {
     <select value={@parent} on.change={arranging.move(id, Place { parent: value })}>
       <option value="">"The stage"</option>
       for choice in @choices {
-        <option value={choice.id}>{describe(choice)}</option>
+        <option value={choice.id}>{document.scene.describe(choice)}</option>
       }
     </select>
   </label>
-}
-
-// Several layers may have one name, as each row's avatar does.
-fn describe(layer: Layer) -> Text {
-  parent = document.scene.parent(layer.id) else return layer.name
-  "{layer.name}, in {document.scene.layer(parent)?.name else ""}"
 }
 
 view PropertyField(layer: Layer, property: Property) {

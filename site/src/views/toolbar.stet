@@ -6,6 +6,7 @@ pub view Toolbar() {
   <header>
     <h1><img src="/icon.svg" alt=""/><span class="wide-only">"Motion Keyframer"</span></h1>
     <Tools/>
+    <CommandButton command={:stagger} icon={icons.chart_no_axes_gantt} shows_label/>
     <div class="cluster last">
       <CommandButton command={:undo} icon={icons.undo_2}/>
       <CommandButton command={:redo} icon={icons.redo_2}/>
