@@ -31,6 +31,7 @@ pub table Command | label: Str                | keys: Keys {
   ungroup         | "Ungroup"                 | "mod+shift+g"
   duplicate       | "Duplicate"               | "mod+d"
   delete_layer    | "Delete layer"            | "delete"
+  hand_off        | "Hand off"                | "h"
   undo            | "Undo"                    | "mod+z"
   redo            | "Redo"                    | "mod+shift+z"
   cancel          | "Cancel or deselect"      | "escape"
@@ -38,6 +39,13 @@ pub table Command | label: Str                | keys: Keys {
 
 pub type Dialog = | stagger
 
+pub table DockTab | label: Str {
+  timeline        | "Timeline"
+  table           | "Handoff table"
+  css             | "CSS"
+}
+
+pub var dock_tab = DockTab.timeline
 pub var open_dialog: Dialog? = none
 pub live available = Command.all.filter(it => can_run(it)).map(shortcut_for)
 
@@ -83,11 +91,14 @@ pub fn run(command: Command) {
     :ungroup => arranging.ungroup()
     :duplicate => arranging.duplicate()
     :delete_layer => arranging.delete()
+    :hand_off => show_tab(:table)
     :undo => document.undo_step()
     :redo => document.redo_step()
     :cancel => cancel()
   }
 }
+
+pub fn show_tab(tab: DockTab) { @dock_tab = tab }
 
 pub fn close_dialog() { @open_dialog = none }
 

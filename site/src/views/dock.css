@@ -9,3 +9,6 @@ header {
   padding: 5px 12px;
   border-bottom: 1px solid var(--line);
 }
+
+header :global([role="tablist"]) { margin: 0 0 -6px; border: 0; box-shadow: none }
+.panel { margin: 0; padding: 0 }

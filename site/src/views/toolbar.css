@@ -10,6 +10,7 @@ header {
 h1 { display: flex; align-items: center; gap: 8px; margin: 0; font-size: 14px }
 img { width: 26px; height: 26px }
 .cluster { display: flex; align-items: center; gap: 3px }
+.primary { margin-left: 8px }
 .last { margin-left: auto }
 
 @media (width >= 900px) {

@@ -1,4 +1,5 @@
 import icons
+import ../state/commands
 import ../state/pointing
 import ./command_button { CommandButton }
 
@@ -10,6 +11,7 @@ pub view Toolbar() {
     <div class="cluster last">
       <CommandButton command={:undo} icon={icons.undo_2}/>
       <CommandButton command={:redo} icon={icons.redo_2}/>
+      <button class="primary wide-only" on.click={commands.run(:hand_off)}>"Hand off"</button>
     </div>
   </header>
 }

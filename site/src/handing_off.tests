@@ -1,0 +1,46 @@
+import test_tabs { css, open_tab }
+import extra/data_table/clipboard_text
+import ./helpers { go_to }
+
+with test_tabs
+
+test "the table shows each move, and is copied in the order that it's sorted" {
+  tab = open_tab("/")
+  tab.click("Hand off")
+  expect tab.is_visible("14 moves in 800 ms")
+  shown = tab.texts(css("tbody tr"))
+  expect shown.has("Dialog Y 136px 56px 0 ms 500 ms cubic-bezier(0.4, 0, 0.2, 1)")
+  expect shown.has("Row 1 X 40px 0px 150 ms 400 ms cubic-bezier(0.22, 1, 0.36, 1)")
+
+  tab.click("Copy as Markdown")
+  lines = (try tab.copied()).lines()
+  expect lines.size == 16
+  expect lines[15]
+    == "| Send button | Opacity | 0% | 100% | 400 | 150 | cubic-bezier(0.22, 1, 0.36, 1) |"
+  tab.click("Duration")
+  tab.click("Copy for a spreadsheet")
+  cells = clipboard_text.read(try tab.copied())[1]
+  expect cells
+    == ["Send button", "Opacity", "0%", "100%", "400", "150", "cubic-bezier(0.22, 1, 0.36, 1)"]
+}
+
+test "a split move is handed off as its two halves" {
+  tab = open_tab("/")
+  go_to(tab, 15)
+  tab.click("Y keyframe")
+  tab.click("Handoff table")
+  halves = tab.texts(css("tbody tr")).filter(row => row.starts_with("Dialog Y"))
+  expect halves == [
+    "Dialog Y 136px 73.96px 0 ms 250 ms cubic-bezier(0.555, 0, 0.532, 0.62)",
+    "Dialog Y 73.96px 56px 250 ms 250 ms cubic-bezier(0.207, 0.581, 0.509, 1)",
+  ]
+}
+
+test "the stylesheet has the same timing" {
+  tab = open_tab("/")
+  tab.click("CSS")
+  tab.click(css(".source button"))
+  expect (try tab.copied()).contains(
+    "row-3-x 400ms 250ms both,\n    row-3-opacity 200ms 250ms both;"
+  )
+}
