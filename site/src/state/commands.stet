@@ -34,10 +34,12 @@ pub table Command | label: Str                | keys: Keys {
   hand_off        | "Hand off"                | "h"
   undo            | "Undo"                    | "mod+z"
   redo            | "Redo"                    | "mod+shift+z"
+  palette | "Find a command" | "mod+k"
+  help | "Help" | "?"
   cancel          | "Cancel or deselect"      | "escape"
 }
 
-pub type Dialog = | stagger
+pub type Dialog = stagger | palette | help
 
 pub table DockTab | label: Str {
   timeline        | "Timeline"
@@ -94,6 +96,8 @@ pub fn run(command: Command) {
     :hand_off => show_tab(:table)
     :undo => document.undo_step()
     :redo => document.redo_step()
+    :palette => @open_dialog = :palette
+    :help => @open_dialog = :help
     :cancel => cancel()
   }
 }

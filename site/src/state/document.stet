@@ -74,6 +74,12 @@ fn save(changed: Scene) {
   @saved.set(changed)
 }
 
+task report_unreadable {
+  run while @saved.is_unreadable
+
+  toasts.show("Your saved scene couldn't be read, so this is the example.", kind: :error, duration: 0s)
+}
+
 // Otherwise Undo would erase another tab's work.
 fn forget_history() {
   cancel_drag()

@@ -2,6 +2,7 @@ import icons
 import ../state/commands
 import ../state/pointing
 import ./command_button { CommandButton }
+import ./scene_menu { SceneMenu }
 
 pub view Toolbar() {
   <header>
@@ -11,6 +12,8 @@ pub view Toolbar() {
     <div class="cluster last">
       <CommandButton command={:undo} icon={icons.undo_2}/>
       <CommandButton command={:redo} icon={icons.redo_2}/>
+      <CommandButton command={:help} icon={icons.circle_question_mark}/>
+      <SceneMenu/>
       <button class="primary wide-only" on.click={commands.run(:hand_off)}>"Hand off"</button>
     </div>
   </header>

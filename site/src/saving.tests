@@ -1,0 +1,57 @@
+import test_tabs { BrowserTab, css, open_tab }
+import ./helpers { drawn, go_to, keyframes, transform_of }
+
+with test_tabs
+
+fn choose(tab: BrowserTab, item: Str) {
+  tab.click("Scene")
+  tab.click(item)
+}
+
+fn open_file(tab: BrowserTab, text: Str) {
+  tab.add_file("motion.json", "application/json", text.bytes)
+  tab.type("Scene file", "motion.json")
+}
+
+test "a scene with a split move comes back from its file" {
+  tab = open_tab("/")
+  tab.click("Y keyframe")
+  go_to(tab, 9)
+  pose = transform_of(tab, "Dialog")
+  choose(tab, "Save as a file")
+  choose(tab, "Example: Action sheet, ready to stagger")
+  expect tab.count(drawn("Dialog")) == 0 and keyframes(tab, "Share") == [12, 24, 36]
+  open_file(tab, tab.downloads()[0].text())
+  go_to(tab, 9)
+  expect keyframes(tab, "Dialog Y") == [0, 18, 30] and transform_of(tab, "Dialog") == pose
+}
+
+test "a file is refused if it has two keyframes on a frame, or is otherwise damaged" {
+  (sound, damaged) = each((`"frame":30`, `"frame":0`), (`"id":2,`, `"id":1,`), (`"layers"`, "?"))
+  tab = open_tab("/")
+  choose(tab, "Save as a file")
+  open_file(tab, tab.downloads()[0].text().replace(sound, damaged))
+  expect tab.is_visible("That file isn't a scene that this page can open.")
+    and tab.is_disabled("Undo")
+}
+
+test "an empty scene says what to do everywhere, and can be undone" {
+  tab = open_tab("/")
+  choose(tab, "New, empty scene")
+  expect tab.is_visible("Choose Box or Label above, and drag here to draw it.")
+  expect tab.is_visible("Select a layer to give it keyframes.")
+  tab.click("Hand off")
+  expect tab.is_visible("Nothing moves yet. Give a layer two keyframes with different values.")
+  tab.click("Stagger")
+  expect tab.has_text(css("dialog"), "Put two or more layers in one parent")
+  tab.click("Close")
+  tab.click("Undo")
+  expect tab.is_visible("14 moves in 800 ms")
+}
+
+test "a saved scene that can't be read is reported" {
+  tab = open_tab("/")
+  tab.store(:local, "scene", "nonsense")
+  tab.reload()
+  expect tab.is_visible("Your saved scene couldn't be read, so this is the example.")
+}
