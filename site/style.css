@@ -18,6 +18,7 @@
 }
 
 .app {
+  --background: var(--panel);
   display: grid;
   grid-template: auto minmax(0, 1fr) / minmax(0, 1fr);
   height: 100dvh;

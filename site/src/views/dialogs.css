@@ -4,5 +4,6 @@ h2 { margin: 0 }
 ul { display: grid; gap: 4px; margin: 12px 0; padding: 0 0 14px 18px; border-bottom: 1px solid var(--line) }
 
 @media (width >= 700px) {
-  .keys { display: grid; grid-template-columns: 1fr 1fr; gap: 0 32px }
+  .keys { display: block; columns: 2; column-gap: 32px }
+  .keys > :global(*) { break-inside: avoid }
 }

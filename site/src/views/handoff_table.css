@@ -4,5 +4,5 @@ header p { flex: 1 0 auto; margin: 0; color: var(--muted-foreground) }
 .moves { max-height: 100%; font-size: 13px }
 .moves :global(:is(td, th)) { height: 28px; padding-block: 2px }
 .property { color: var(--tint) }
-.curve { font: 12px var(--mono) }
+.curve { font: 11.5px var(--mono); white-space: normal }
 .source { height: 100%; padding: 8px 12px; overflow-y: auto }

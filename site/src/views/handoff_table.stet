@@ -12,13 +12,13 @@ pub view HandoffTable() {
   live rows = handoff.rows(document.scene)
   live end = @rows.map(row => row.delay + row.duration).max() else 0
   live columns = [
-    column("layer", "Layer"),
-    column("property", "Property"),
-    column("from", "From", sortable: false, numeric: true),
-    column("to", "To", sortable: false, numeric: true),
-    column("delay", "Delay", numeric: true),
-    column("duration", "Duration", numeric: true),
-    column("easing", "Easing", sortable: false),
+    column("layer", "Layer", width: 140),
+    column("property", "Property", width: 96),
+    column("from", "From", sortable: false, numeric: true, width: 92),
+    column("to", "To", sortable: false, numeric: true, width: 92),
+    column("delay", "Delay", numeric: true, width: 92),
+    column("duration", "Duration", numeric: true, width: 100),
+    column("easing", "Easing", sortable: false, width: 330),
   ]
   live table = data_table.table(@rows, row => row.id, @columns, is_paged: false)
 

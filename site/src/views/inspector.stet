@@ -66,6 +66,7 @@ view PropertyField(layer: Layer, property: Property) {
       on.focus={playback.pause()}
       on.change={keyframing.set_value(layer.id, property, value)}
     />
+    <span class="unit">{property.unit}</span>
     <button
       class="plain diamond"
       aria-label="{property.label} keyframe"

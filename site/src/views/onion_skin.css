@@ -1,6 +1,6 @@
-.ghost-frame { color: var(--earlier); fill-opacity: 0.28 }
+.ghost-frame { color: var(--earlier); fill-opacity: 0.28; stroke-opacity: 0.65 }
 .ghost-frame.later { color: var(--later) }
-.outlines .ghost-frame { fill-opacity: 0; stroke-opacity: 0.7 }
+.outlines .ghost-frame { fill-opacity: 0; stroke-opacity: 0.55 }
 
 rect, path { vector-effect: non-scaling-stroke }
 rect { stroke: currentColor }
