@@ -18,7 +18,6 @@
 }
 
 .app {
-  --background: var(--panel);
   display: grid;
   grid-template: auto minmax(0, 1fr) / minmax(0, 1fr);
   height: 100dvh;

@@ -12,3 +12,7 @@ header {
 
 header :global([role="tablist"]) { margin: 0 0 -6px; border: 0; box-shadow: none }
 .panel { margin: 0; padding: 0 }
+
+@media (width < 700px) {
+  header { column-gap: 2px }
+}

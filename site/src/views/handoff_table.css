@@ -2,7 +2,9 @@
 header { display: flex; flex-wrap: wrap; align-items: center; gap: 6px; padding: 7px 0 }
 header p { flex: 1 0 auto; margin: 0; color: var(--muted-foreground) }
 .moves { max-height: 100%; font-size: 13px }
-.moves :global(:is(td, th)) { height: 28px; padding-block: 2px }
+.moves :global(:is(td, th)) { max-width: none; height: 28px; padding: 2px 8px }
+.moves :global(table) { table-layout: auto }
+.moves :global(tr) { --row-background: var(--panel) }
 .property { color: var(--tint) }
-.curve { font: 11.5px var(--mono); white-space: normal }
+.curve { font: 11.5px var(--mono) }
 .source { height: 100%; padding: 8px 12px; overflow-y: auto }

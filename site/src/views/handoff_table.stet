@@ -12,13 +12,13 @@ pub view HandoffTable() {
   live rows = handoff.rows(document.scene)
   live end = @rows.map(row => row.delay + row.duration).max() else 0
   live columns = [
-    column("layer", "Layer", width: 140),
-    column("property", "Property", width: 96),
-    column("from", "From", sortable: false, numeric: true, width: 92),
-    column("to", "To", sortable: false, numeric: true, width: 92),
-    column("delay", "Delay", numeric: true, width: 92),
-    column("duration", "Duration", numeric: true, width: 100),
-    column("easing", "Easing", sortable: false, width: 330),
+    column("layer", "Layer"),
+    column("property", "Property"),
+    column("from", "From", sortable: false, numeric: true),
+    column("to", "To", sortable: false, numeric: true),
+    column("delay", "Delay", numeric: true),
+    column("duration", "Duration", numeric: true),
+    column("easing", "Easing", sortable: false),
   ]
   live table = data_table.table(@rows, row => row.id, @columns, is_paged: false)
 
@@ -39,7 +39,7 @@ pub view HandoffTable() {
         on.click={await copy_out(handoff.as_spreadsheet(@table.matching_rows()))}
       />
     </header>
-    <data_table.Table class="moves" table={@table} label="Moves">
+    <data_table.Table class="moves" table={@table} label="Moves" cards={false}>
       view cell(row, field) {
         match field {
           "property" => <span class="property tint-{row.property.lower_ascii()}">

@@ -16,3 +16,8 @@ img { width: 26px; height: 26px }
 @media (width >= 900px) {
   h1 { width: 214px }
 }
+
+@media (width < 700px) {
+  header, .cluster { gap: 0 }
+  h1 { display: none }
+}

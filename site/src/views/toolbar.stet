@@ -12,7 +12,7 @@ pub view Toolbar() {
     <div class="cluster last">
       <CommandButton command={:undo} icon={icons.undo_2}/>
       <CommandButton command={:redo} icon={icons.redo_2}/>
-      <CommandButton command={:help} icon={icons.circle_question_mark}/>
+      <CommandButton class="wide-only" command={:help} icon={icons.circle_question_mark}/>
       <SceneMenu/>
       <button class="primary wide-only" on.click={commands.run(:hand_off)}>"Hand off"</button>
     </div>

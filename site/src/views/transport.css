@@ -11,3 +11,8 @@
 }
 
 .counter input { width: 3rem; padding-inline: 4px; text-align: center }
+
+@media (width < 700px) {
+  .transport { display: contents }
+  .counter { margin-inline: 0 }
+}

@@ -16,7 +16,7 @@ pub view Transport() {
       <Icon name={if playback.is_playing { icons.pause } else { icons.play }}/>
     </button>
     <CommandButton command={:next_key} icon={icons.skip_forward}/>
-    <span class="clock" role="timer">"{milliseconds(playback.frame)} ms"</span>
+    <span class="clock wide-only" role="timer">"{milliseconds(playback.frame)} ms"</span>
     <span class="counter">
       "Frame"
       <input

@@ -1,5 +1,6 @@
 // Arranges the panels.
 import extra/panes { Pane, Panes }
+import widgets/tabs
 import ./dock { Dock }
 import ./inspector { Inspector }
 import ./layer_tree { LayerTree }
@@ -20,7 +21,49 @@ const upper = [
   Pane { label: "Stage pane", least: 280 },
 ]
 
+// The panes need about this much room, and a smaller window shows one panel at a time.
+const roomy = "(width >= 860px) and (height >= 520px)"
+
 pub view Workspace() {
+  var has_room = Window.matches_media(roomy)
+
+  task follow_window {
+    loop {
+      await Window.wait_for(["resize"])
+      @has_room = Window.matches_media(roomy)
+    }
+  }
+
+  if @has_room { <SideBySide/> } else { <Compact/> }
+}
+
+table Panel | label: Str {
+  timing | "Timing"
+  inspector | "Inspector"
+  layers | "Layers"
+}
+
+view Compact() {
+  var shown = Panel.timing
+
+  <div class="compact">
+    <Stage/>
+    <div class="panels">
+      <tabs.Panel id="panels" class="panel">
+        match @shown {
+          :timing => <Dock/>
+          :inspector => <Inspector/>
+          :layers => <LayerTree/>
+        }
+      </tabs.Panel>
+      <tabs.Tabs id="panels" class="switcher" aria-label="Panels" items={Panel.all} selected={@shown} on.select={@shown = value}>
+        view label(panel) { {panel.label} }
+      </tabs.Tabs>
+    </div>
+  </div>
+}
+
+view SideBySide() {
   <Panes panes={columns}>
     view pane(index) {
       if index == 0 { <Editor/> } else { <Inspector/> }
