@@ -64,3 +64,13 @@ test "a layer that's deleted while it's being dragged stays deleted" {
   tab.click("Undo")
   expect tab.value("X") == "220"
 }
+
+test "Alt moves a layer's whole path, and Shift keeps the move straight" {
+  tab = open_tab("/")
+  for key in ["alt", "shift"] { tab.key_down(key) }
+  sweep(tab, stage(), (400.0, 400.0), (410.0, 370.0))
+  for key in ["alt", "shift"] { tab.key_up(key) }
+  go_to(tab, 0)
+  expect keyframes(tab, "Dialog Y") == [0, 30]
+    and (tab.value("X"), tab.value("Y")) == ("220", "106")
+}

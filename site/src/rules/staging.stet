@@ -1,6 +1,6 @@
 // What pointing and dragging on the stage mean. Points here are in the stage's pixels.
 import ./layer { Id, Kind, Layer, Look, Property, Side, hex, longest_side }
-import ./move { Frame }
+import ./move { Conversion, Frame }
 import ./pose { Area, Point }
 import ./scene { Place, Scene }
 
@@ -50,6 +50,17 @@ pub fn slide(edit scene: Scene, id: Id, by: Point, frame: Frame) {
   scene.change_layer(id, layer => {
     nudge(edit layer, :x, by.x / parent.scale, frame)
     nudge(edit layer, :y, by.y / parent.scale, frame)
+  })
+}
+
+// Moves a layer on every frame, by moving all of its keyframes.
+pub fn slide_throughout(edit scene: Scene, id: Id, by: Point, frame: Frame) {
+  parent = scene.pose_at(scene.parent(id), frame)
+  if parent.is_collapsed() { return }
+  scene.change_layer(id, layer => {
+    x = layer.x.converted(Conversion { plus: (by.x / parent.scale).round() }) else return
+    y = layer.y.converted(Conversion { plus: (by.y / parent.scale).round() }) else return
+    (layer.x, layer.y) = (x, y)
   })
 }
 

@@ -34,7 +34,7 @@ pub fn drag(event: PointerEvent, point: Point) {
   pressed = press_of(event) else return
   if not pressed.has_moved and pressed.start.distance_to(point) < slack { return }
   @held = Press { ..pressed, has_moved: true }
-  document.drag(scene => apply(edit scene, pressed, point, event.shift))
+  document.drag(scene => apply(edit scene, pressed, point, event))
 }
 
 pub fn release(event: PointerEvent, point: Point) {
@@ -42,7 +42,7 @@ pub fn release(event: PointerEvent, point: Point) {
   @held = none
   if pressed.gesture is :draw(kind) {
     @tool = none
-    is_drawn = document.change(scene => apply(edit scene, pressed, point, event.shift))
+    is_drawn = document.change(scene => apply(edit scene, pressed, point, event))
     if is_drawn and kind == :text { Window.focus("words") }
     return
   }
@@ -90,9 +90,9 @@ fn covers(hit: Id?, selected: Id) -> Bool {
     and not document.scene.lineage(hit).has(selected)
 }
 
-fn apply(edit scene: Scene, pressed: Press, point: Point, is_straight: Bool) {
+fn apply(edit scene: Scene, pressed: Press, point: Point, event: PointerEvent) {
   var by = Point { x: point.x - pressed.start.x, y: point.y - pressed.start.y }
-  if is_straight {
+  if event.shift {
     if by.x.abs() < by.y.abs() { by.x = 0.0 } else { by.y = 0.0 }
   }
 
@@ -100,6 +100,7 @@ fn apply(edit scene: Scene, pressed: Press, point: Point, is_straight: Bool) {
   match pressed.gesture {
     :draw(kind) =>
       selection.select(staging.draw(edit scene, kind, Area(pressed.start, point), frame))
+    :slide(id) if event.alt => staging.slide_throughout(edit scene, id, by, frame)
     :slide(id) => staging.slide(edit scene, id, by, frame)
     :resize(id) => staging.resize(edit scene, id, by, frame)
     :scale(id) => staging.scale_to(edit scene, id, point, frame)

@@ -20,6 +20,7 @@ view Help() {
       <li>"Double-click a property's lane to split its move. The motion stays as it was."</li>
       <li>"Drag keyframes or their bars to retime them. Shift-click selects several."</li>
       <li>"On the stage, the round handle scales and the square one resizes. Shift keeps a move straight."</li>
+      <li>"Hold Alt or Option as you drag a layer to move its whole path, and not just this frame."</li>
       <li>"Pink ghosts are earlier frames, and blue ones are later."</li>
     </ul>
     <shortcuts.Sheet class="keys" commands={Command.all.map(shortcut_for)}/>
