@@ -21,7 +21,7 @@ pub fn Keyframe.part_until(self, next: Keyframe) -> Part {
   frames = next.frame - @frame
   curve = match @easing {
     :part(part) if joins(part, self, next) => return part
-    :part(part) if part.is_whole() => part.whole.curve
+    :part(part) if part.has_whole_curve() => part.whole.curve
     // A part that ends near where it began has a huge overshoot, relative to its distance.
     :part(part) => part.curve().tamed()
     :curve(own) => own

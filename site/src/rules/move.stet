@@ -40,11 +40,14 @@ pub Part is Json
 
 pub fn Part.value_after(self, frames: Frame) -> Amount { @whole.value_after(@start + frames) }
 
-pub fn Part.is_whole(self) -> Bool { @start == 0 and @end == @whole.frames }
+// A part of a hold has no shape of its own to keep, so it has the whole's curve too.
+pub fn Part.has_whole_curve(self) -> Bool {
+  (@start == 0 and @end == @whole.frames) or @whole.from == @whole.to
+}
 
 // The part's shape as a curve of its own, or the nearest that CSS can express.
 pub fn Part.curve(self) -> Curve {
-  if @is_whole() { return @whole.curve }
+  if @has_whole_curve() { return @whole.curve }
   frames = F64(@whole.frames)
   @whole.curve.between(F64(@start) / frames, F64(@end) / frames)
 }

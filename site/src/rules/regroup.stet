@@ -67,6 +67,9 @@ pub fn ungroup(edit scene: Scene, id: Id, playhead: Frame) {
   var changed = scene
   for child in scene.children(id) {
     reparent(edit changed, child.id, Place { parent: scene.parent(id), before: id }, playhead)
+    if not looks_the_same(scene, changed, child.id) {
+      fail Refusal { reason: "Ungrouping would change how {child.name} looks." }
+    }
   }
 
   changed.remove(id)

@@ -121,3 +121,12 @@ test "leaving a parent that hasn't faded in yet doesn't erase a layer" {
   reparent(edit scene, chip, Place {}, 0)
   expect scene.layer(chip)?.opacity.still == 100.0
 }
+
+test "ungrouping can't reveal what an invisible group hides" {
+  var scene = Scene()
+  hidden = scene.add(Layer { ..box("hidden"), kind: :group, opacity: Track(0.0) })
+  scene.add(box("chip"), Place { parent: hidden })
+  expect ungroup(edit scene, hidden, 0) fails Refusal {
+    reason: "Ungrouping would change how chip looks.",
+  }
+}

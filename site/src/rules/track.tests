@@ -73,3 +73,10 @@ test "a track keeps the value of the last keyframe to be removed" {
   track.remove_key(4)
   expect track == Track(9.0)
 }
+
+test "a pulse that's made in the middle of a hold eases both ways" {
+  var track = track_of([(0, 0.0), (40, 0.0)], curve: Preset.standard.curve)
+  track.set_value(20, 100.0)
+  expect played(track)
+    == played(track_of([(0, 0.0), (20, 100.0), (40, 0.0)], curve: Preset.standard.curve))
+}

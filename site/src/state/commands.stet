@@ -34,8 +34,8 @@ pub table Command | label: Str                | keys: Keys {
   hand_off        | "Hand off"                | "h"
   undo            | "Undo"                    | "mod+z"
   redo            | "Redo"                    | "mod+shift+z"
-  palette | "Find a command" | "mod+k"
-  help | "Help" | "?"
+  palette         | "Find a command"          | "mod+k"
+  help            | "Help"                    | "?"
   cancel          | "Cancel or deselect"      | "escape"
 }
 
@@ -78,7 +78,7 @@ pub fn run(command: Command) {
     :previous_key => keyframing.go_to_previous_key()
     :next_key => keyframing.go_to_next_key()
     :add_keys => keyframing.add_keys_at_playhead()
-    :stagger => @open_dialog = :stagger
+    :stagger => show_dialog(:stagger)
     :earlier => keyframing.shift_selected(-1)
     :later => keyframing.shift_selected(1)
     :delete_keys => keyframing.delete_selected()
@@ -96,13 +96,18 @@ pub fn run(command: Command) {
     :hand_off => show_tab(:table)
     :undo => document.undo_step()
     :redo => document.redo_step()
-    :palette => @open_dialog = :palette
-    :help => @open_dialog = :help
+    :palette => show_dialog(:palette)
+    :help => show_dialog(:help)
     :cancel => cancel()
   }
 }
 
 pub fn show_tab(tab: DockTab) { @dock_tab = tab }
+
+fn show_dialog(dialog: Dialog) {
+  playback.pause()
+  @open_dialog = dialog
+}
 
 pub fn close_dialog() { @open_dialog = none }
 

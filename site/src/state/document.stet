@@ -77,7 +77,11 @@ fn save(changed: Scene) {
 task report_unreadable {
   run while @saved.is_unreadable
 
-  toasts.show("Your saved scene couldn't be read, so this is the example.", kind: :error, duration: 0s)
+  toasts.show(
+    "Your saved scene couldn't be read, so this is the example.",
+    kind: :error,
+    duration: 0s,
+  )
 }
 
 // Otherwise Undo would erase another tab's work.

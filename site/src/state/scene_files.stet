@@ -13,10 +13,14 @@ pub fn start_from(next: Scene) {
   document.change(scene => scene = next)
   selection.select(selection.star_of(next))
   playback.go_to(if next.layers.is_empty() { 0 } else { playback.opening_frame })
-  if previous != next { toasts.show("To get your previous scene back, press Undo before you leave.") }
+  if previous != next {
+    toasts.show("To get your previous scene back, press Undo before you leave.")
+  }
 }
 
-pub fn download() { Files.download(File([json.encode(document.scene)], "motion.json")) }
+pub fn download() {
+  Files.download(File([json.encode(document.scene)], "motion.json"))
+}
 
 pub action open(file: File) {
   queue if running

@@ -5,9 +5,14 @@ import ./stagger_dialog { StaggerDialog }
 
 pub view Dialogs() {
   open = commands.open_dialog else return
+
   match open {
     :stagger => <StaggerDialog on.close={close_dialog()}/>
-    :palette => <shortcuts.Palette commands={commands.available} on.run={commands.run(value)} on.close={close_dialog()}/>
+    :palette => <shortcuts.Palette
+      commands={commands.available}
+      on.run={commands.run(value)}
+      on.close={close_dialog()}
+    />
     :help => <Help/>
   }
 }
@@ -19,8 +24,12 @@ view Help() {
       <li>"Once a property has a keyframe, changing it on another frame adds one there."</li>
       <li>"Double-click a property's lane to split its move. The motion stays as it was."</li>
       <li>"Drag keyframes or their bars to retime them. Shift-click selects several."</li>
-      <li>"On the stage, the round handle scales and the square one resizes. Shift keeps a move straight."</li>
-      <li>"Hold Alt or Option as you drag a layer to move its whole path, and not just this frame."</li>
+      <li>
+        "On the stage, the round handle scales and the square one resizes. Shift keeps a move straight."
+      </li>
+      <li>
+        "Hold Alt or Option as you drag a layer to move its whole path, and not just this frame."
+      </li>
       <li>"Pink ghosts are earlier frames, and blue ones are later."</li>
     </ul>
     <shortcuts.Sheet class="keys" commands={Command.all.map(shortcut_for)}/>

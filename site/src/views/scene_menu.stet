@@ -15,7 +15,9 @@ pub view SceneMenu() {
     <MenuItem on.click={scene_files.download()}>"Save as a file"</MenuItem>
     <hr/>
     for example in Example.all {
-      <MenuItem on.click={scene_files.start_from(example.scene())}>"Example: {example.label}"</MenuItem>
+      <MenuItem on.click={scene_files.start_from(example.scene())}>
+        "Example: {example.label}"
+      </MenuItem>
     }
   </Menu>
   <input

@@ -38,9 +38,9 @@ pub view Workspace() {
 }
 
 table Panel | label: Str {
-  timing | "Timing"
+  timing    | "Timing"
   inspector | "Inspector"
-  layers | "Layers"
+  layers    | "Layers"
 }
 
 view Compact() {
@@ -56,7 +56,14 @@ view Compact() {
           :layers => <LayerTree/>
         }
       </tabs.Panel>
-      <tabs.Tabs id="panels" class="switcher" aria-label="Panels" items={Panel.all} selected={@shown} on.select={@shown = value}>
+      <tabs.Tabs
+        id="panels"
+        class="switcher"
+        aria-label="Panels"
+        items={Panel.all}
+        selected={@shown}
+        on.select={@shown = value}
+      >
         view label(panel) { {panel.label} }
       </tabs.Tabs>
     </div>
