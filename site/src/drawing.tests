@@ -74,3 +74,12 @@ test "Alt moves a layer's whole path, and Shift keeps the move straight" {
   expect keyframes(tab, "Dialog Y") == [0, 30]
     and (tab.value("X"), tab.value("Y")) == ("220", "106")
 }
+
+test "the selection is outlined where the layer is on this frame" {
+  tab = open_tab("/")
+  tab.click("Select Row 2")
+  go_to(tab, 40)
+  edges =
+    ["x", "y", "width", "height"].map(name => tab.attribute(css("#stage .outline"), name) else "")
+  expect edges == ["244", "202", "312", "46"]
+}

@@ -97,3 +97,17 @@ test "Delete removes the selected keyframes, and not their layer even if it's he
   tab.press(",")
   expect tab.value("Frame") == "12"
 }
+
+test "the playhead steps through a layer's keyframes, and it and the bars line up with them" {
+  tab = open_tab("/")
+  tab.click("Select Row 1")
+  tab.click("Next keyframe")
+  tab.click("Next keyframe")
+  expect tab.value("Frame") == "33"
+
+  key = tab.bounding_box("Row 1 X keyframe on frame 33")
+  bar = tab.bounding_box(css("[data-lane='Row 1 X'] .bar"))
+  playhead = tab.bounding_box(css(".playhead"))
+  expect (bar.x + bar.width).is_near(key.x + key.width / 2.0, 0.5)
+  expect (playhead.x + playhead.width / 2.0).is_near(key.x + key.width / 2.0, 0.5)
+}

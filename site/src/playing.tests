@@ -47,6 +47,8 @@ test "ghosts show nearby frames while scrubbing, but not while playing" {
   go_to(tab, 21)
   expect tab.attribute(css("svg svg [data-ghost='Dialog 9']"), "transform")
     == "translate(220 56) scale(1)"
+  expect tab.count(css("svg svg .later[data-ghost^='Dialog']")) == 3
+  expect tab.count(css(".later[data-ghost*='-']")) == 0
   trail = try tab.attribute(css(".trail"), "d")
   expect trail.starts_with("M400 330h0") and trail.ends_with("M400 250h0")
   tab.click(each("Play", "Ghosts of nearby frames"))
