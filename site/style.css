@@ -42,7 +42,10 @@ main h2 {
 .tint-scale { --tint: #ffd166 }
 .tint-opacity { --tint: #6cc3ff }
 
-main :is(input:not([type="checkbox"]), select) { border-color: var(--line); background-color: var(--field) }
+main :is(input:not([type="checkbox"]), select) {
+  border-color: var(--line);
+  background-color: var(--field);
+}
 
 /* A field that has its label inside its border. */
 .field {

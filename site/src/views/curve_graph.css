@@ -1,4 +1,14 @@
-svg { width: 100%; min-width: 260px; height: 180px; overflow: visible; border-radius: var(--radius); background: var(--well); cursor: grab; touch-action: none }
+svg {
+  width: 100%;
+  min-width: 260px;
+  height: 180px;
+  overflow: visible;
+  border-radius: var(--radius);
+  background: var(--well);
+  cursor: grab;
+  touch-action: none;
+}
+
 rect { fill: #ffffff05; stroke: var(--line) }
 path { fill: none; stroke-linecap: round }
 line { stroke: var(--playhead); stroke-dasharray: 2 3 }

@@ -1,4 +1,10 @@
-.handoff { display: grid; grid-template: auto minmax(0, 1fr) / minmax(0, 1fr); height: 100%; padding: 0 12px 8px }
+.handoff {
+  display: grid;
+  grid-template: auto minmax(0, 1fr) / minmax(0, 1fr);
+  height: 100%;
+  padding: 0 12px 8px;
+}
+
 header { display: flex; flex-wrap: wrap; align-items: center; gap: 6px; padding: 7px 0 }
 header p { flex: 1 0 auto; margin: 0; color: var(--muted-foreground) }
 .moves { max-height: 100%; font-size: 13px }

@@ -3,12 +3,29 @@ section { display: grid; grid-template-columns: minmax(0, 1fr); gap: 8px; paddin
 section + section { border-top: 1px solid var(--line) }
 .identity, .properties { display: grid; grid-template-columns: repeat(2, minmax(0, 1fr)); gap: 6px }
 .identity label { gap: 4px; color: var(--muted-foreground); font-size: 12px; font-weight: 400 }
-.identity :is(input, select) { width: 100%; min-width: 0; color: var(--foreground); font-size: 13px; text-overflow: ellipsis }
+
+.identity :is(input, select) {
+  width: 100%;
+  min-width: 0;
+  color: var(--foreground);
+  font-size: 13px;
+  text-overflow: ellipsis;
+}
+
 .properties .field { gap: 3px }
 .properties label { color: var(--tint) }
 .unit { font-size: 11px }
 
-.diamond { display: grid; flex: none; place-content: center; width: 24px; height: 28px; margin-inline: -2px -7px; padding: 0; background: none }
+.diamond {
+  display: grid;
+  flex: none;
+  place-content: center;
+  width: 24px;
+  height: 28px;
+  margin-inline: -2px -7px;
+  padding: 0;
+  background: none;
+}
 
 .diamond::before {
   content: "";

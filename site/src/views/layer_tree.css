@@ -5,4 +5,12 @@ h2 { flex: 1 }
 .tree { flex: 1; min-height: 0; padding: 0 6px; border: 0; background: none }
 .kind { display: inline-flex; flex: none; color: var(--muted-foreground) }
 .name { overflow: hidden; text-overflow: ellipsis; white-space: nowrap }
-.animated { flex: none; width: 6px; height: 6px; margin: 0 6px 0 auto; rotate: 45deg; background: var(--selection) }
+
+.animated {
+  flex: none;
+  width: 6px;
+  height: 6px;
+  margin: 0 6px 0 auto;
+  rotate: 45deg;
+  background: var(--selection);
+}

@@ -4,11 +4,28 @@
   background: radial-gradient(#ffffff12 1px, transparent 1px) 0 0 / 18px 18px, var(--well);
 }
 
-#stage { position: absolute; width: 100%; height: 100%; touch-action: none; user-select: none; outline: none }
+#stage {
+  position: absolute;
+  width: 100%;
+  height: 100%;
+  touch-action: none;
+  user-select: none;
+  outline: none;
+}
+
 .drawing { cursor: crosshair }
 
 .outline, .handle { stroke: #6a58f5; stroke-width: 1.5; vector-effect: non-scaling-stroke }
 .outline { fill: none }
 .handle { fill: #fff; cursor: nwse-resize }
 
-.invitation { position: absolute; inset: 0; place-content: center; margin: 0 40px; color: #5f5e73; font-size: 15px; text-align: center; pointer-events: none }
+.invitation {
+  position: absolute;
+  inset: 0;
+  place-content: center;
+  margin: 0 40px;
+  color: #5f5e73;
+  font-size: 15px;
+  text-align: center;
+  pointer-events: none;
+}

@@ -22,7 +22,15 @@
 }
 
 .heading .hint { padding-left: 14px; font-size: 11px }
-.ruler { position: relative; height: 27px; font: 11px/27px var(--mono); cursor: ew-resize; touch-action: none }
+
+.ruler {
+  position: relative;
+  height: 27px;
+  font: 11px/27px var(--mono);
+  cursor: ew-resize;
+  touch-action: none;
+}
+
 .tick { position: absolute; translate: -50% 0; color: var(--muted-foreground) }
 .tick.covered { opacity: 0 }
 
