@@ -46,7 +46,7 @@ pub fn Track.value_at(self, frame: Frame) -> Amount {
 
 // Pins the value that the track has on this frame.
 pub fn Track.add_key(edit self, frame: Frame) {
-  claim @has_key(frame)
+  claim any key in @keys { key.frame == frame }
   claim @keys.size == old @keys.size + (if old @has_key(frame) { 0 } else { 1 })
   claim every other: Frame { @value_at(other) == (old self).value_at(other) }
 
@@ -104,6 +104,14 @@ pub fn Track.remove_key(edit self, frame: Frame) {
 pub fn Track.shifted(self, frames: [Frame], by: Shift) -> Track? {
   // Retiming never overwrites a keyframe.
   claim if result is some(track) { track.keys.size == @keys.size }
+  claim if result is some(track) {
+    every key in @keys {
+      any moved in track.keys {
+        moved.value == key.value
+          and moved.frame == key.frame + (if frames.has(key.frame) { by } else { 0 })
+      }
+    }
+  }
 
   var keys = List<Keyframe>()
   for key in @keys {
