@@ -3,7 +3,6 @@ import json { Json }
 import ./layer { Id, Layer, Property }
 import ./move { Frame, FrameCount }
 import ./pose { Area, Pose }
-import ./track { Track }
 
 pub const stage_width = 800.0
 pub const stage_height = 500.0

@@ -1,4 +1,5 @@
 import ./layer { Look }
+import ./track { Track }
 
 pub fn box(name: Str, x: move.Amount = 0.0, y: move.Amount = 0.0) -> Layer {
   Layer(:box, name, x, y, Look { width: 100, height: 40 })
