@@ -2,7 +2,7 @@
 import json { Json }
 import ./curve { Curve }
 import ./keyframe { Keyframe }
-import ./move { Amount, Conversion, Frame, Part, Shift }
+import ./move { Amount, Conversion, Frame, Part, Shift, last_frame }
 
 // `still` is the value while there are no keyframes.
 pub type Track { pub readonly still: Amount, pub readonly keys: List<Keyframe> = [] }
@@ -21,6 +21,17 @@ pub fn Track.is_animated(self) -> Bool { not @keys.is_empty() }
 pub fn Track.has_key(self, frame: Frame) -> Bool { @keys.any(key => key.frame == frame) }
 
 pub fn Track.frames(self) -> List<Frame> { @keys.map(key => key.frame) }
+
+// Whether it has a keyframe with this frame and value, whatever its easing.
+pub spec fn Track.pins(self, frame: Int, value: Amount) -> Bool {
+  any key in @keys { key.frame == frame and identical(key.value, value) }
+}
+
+// Whether two tracks' keyframes have the same frames and values, apart from any on this frame.
+pub spec fn Track.agrees_beside(self, other: Track, frame: Frame) -> Bool {
+  (every key in @keys { key.frame == frame or other.pins(key.frame, key.value) })
+    and (every key in other.keys { key.frame == frame or @pins(key.frame, key.value) })
+}
 
 // How many keyframes are on this frame or before it.
 pub fn Track.passed_by(self, frame: Frame) -> Size {
@@ -49,6 +60,7 @@ pub fn Track.add_key(edit self, frame: Frame) {
   claim any key in @keys { key.frame == frame }
   claim @keys.size == old @keys.size + (if old @has_key(frame) { 0 } else { 1 })
   claim every other: Frame { @value_at(other) == (old self).value_at(other) }
+  claim @agrees_beside(old self, frame)
 
   if @has_key(frame) { return }
   at = @passed_by(frame)
@@ -69,6 +81,8 @@ pub fn Track.add_key(edit self, frame: Frame) {
 // Gives the track this value on this frame. That takes a keyframe, unless it has none at all.
 pub fn Track.set_value(edit self, frame: Frame, value: Amount) {
   claim @value_at(frame) == value
+  claim @has_key(frame) == old @is_animated()
+  claim @agrees_beside(old self, frame)
 
   if not @is_animated() {
     @still = value
@@ -82,6 +96,14 @@ pub fn Track.set_value(edit self, frame: Frame, value: Amount) {
 
 // Sets the curve of the move that starts on this frame.
 pub fn Track.set_curve(edit self, frame: Frame, curve: Curve) {
+  claim identical(@still, old @still) and @keys.size == old @keys.size
+  claim every i, key in old @keys {
+    identical(
+      @keys[i],
+      if key.frame == frame { Keyframe { ..key, easing: :curve(curve) } } else { key },
+    )
+  }
+
   at = @keys.find_where(key => key.frame == frame) else return
   @keys[at].easing = :curve(curve)
 }
@@ -90,6 +112,7 @@ pub fn Track.set_curve(edit self, frame: Frame, curve: Curve) {
 pub fn Track.remove_key(edit self, frame: Frame) {
   claim not @has_key(frame)
   claim @keys.size == old @keys.size - (if old @has_key(frame) { 1 } else { 0 })
+  claim @agrees_beside(old self, frame)
 
   at = @keys.find_where(key => key.frame == frame) else return
   removed = @keys.remove(at)
@@ -99,22 +122,47 @@ pub fn Track.remove_key(edit self, frame: Frame) {
   }
 }
 
+// Where a keyframe goes when those on `frames` are moved.
+pub spec fn sent_to(frame: Frame, frames: [Frame], by: Int) -> Int {
+  if frames.has(frame) { frame + by } else { frame }
+}
+
+// Whether every keyframe would be on the timeline, and on a frame of its own.
+pub spec fn Track.can_shift(self, frames: [Frame], by: Int) -> Bool {
+  every later, key in @keys {
+    0 <= sent_to(key.frame, frames, by) <= last_frame and every earlier in 0..later {
+      sent_to(@keys[earlier].frame, frames, by) != sent_to(key.frame, frames, by)
+    }
+  }
+}
+
+// Whether it has a keyframe on this frame, with the value and the easing of `key`.
+pub spec fn Track.has_copy(self, key: Keyframe, frame: Int) -> Bool {
+  any own in @keys {
+    own.frame == frame and identical(own.value, key.value) and identical(own.easing, key.easing)
+  }
+}
+
 // Moves the keyframes that are on these frames. Returns none if one would land on another, or
 // leave the timeline.
 pub fn Track.shifted(self, frames: [Frame], by: Shift) -> Track? {
+  claim (result is not none) == @can_shift(frames, by)
+
   // Retiming never overwrites a keyframe.
   claim if result is some(track) { track.keys.size == @keys.size }
   claim if result is some(track) {
-    every key in @keys {
-      any moved in track.keys {
-        moved.value == key.value
-          and moved.frame == key.frame + (if frames.has(key.frame) { by } else { 0 })
-      }
-    }
+    every key in @keys { track.has_copy(key, sent_to(key.frame, frames, by)) }
   }
 
   var keys = List<Keyframe>()
-  for key in @keys {
+  for at, key in @keys {
+    invariant keys.size == at
+    invariant every i in 0..at {
+      keys[i].frame == sent_to(@keys[i].frame, frames, by)
+        and identical(keys[i].value, @keys[i].value)
+        and identical(keys[i].easing, @keys[i].easing)
+    }
+
     frame = if frames.has(key.frame) { try Frame.of(key.frame + by) } else { key.frame }
     keys.push(Keyframe { ..key, frame })
   }
@@ -129,8 +177,19 @@ pub fn Track.converted(self, conversion: Conversion) -> Track? {
   with_keys(try conversion.apply(@still), keys)
 }
 
+spec fn have_own_frames(keys: [Keyframe]) -> Bool {
+  every later in 0..keys.size {
+    every earlier in 0..later { keys[earlier].frame != keys[later].frame }
+  }
+}
+
 // Returns none if two of the keyframes share a frame.
 fn with_keys(still: Amount, take keys: List<Keyframe>) -> Track? {
+  claim (result is not none) == have_own_frames(old keys)
+  claim if result is some(track) {
+    identical(track.still, still) and is_permutation(track.keys, old keys)
+  }
+
   keys.sort_by(key => key.frame)
   if any i in 1..keys.size { keys[i - 1].frame == keys[i].frame } { return none }
   Track { still, keys }
