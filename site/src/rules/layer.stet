@@ -77,12 +77,23 @@ pub fn Layer.track(self, property: Property) -> edit Track {
   }
 }
 
+// Whether two layers differ in nothing but their tracks and their depth.
+pub spec fn Layer.is_like(self, other: Layer) -> Bool {
+  @id == other.id and @name == other.name and @kind == other.kind and identical(@look, other.look)
+}
+
 pub fn Layer.shown_at(self, property: Property, frame: Frame) -> Amount {
   property.shown(@track(property).value_at(frame))
 }
 
 // A value beyond the property's limits is brought within them.
 pub fn Layer.set(edit self, property: Property, frame: Frame, value: F64) {
+  claim if property.least <= value <= property.most { @shown_at(property, frame) == value }
+  claim @track(property).agrees_beside((old self).track(property), frame)
+  claim every other: Property {
+    other == property or identical(@track(other), (old self).track(other))
+  }
+
   @track(property).set_value(frame, within(value, property.least, property.most))
 }
 

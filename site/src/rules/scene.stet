@@ -85,8 +85,18 @@ pub fn Scene.pose_through(self, ids: [Id], frame: Frame) -> Pose {
   pose
 }
 
+// Whether two scenes differ in nothing but their layers' tracks.
+pub spec fn Scene.is_like(self, other: Scene) -> Bool {
+  @frames == other.frames and @layers.size == other.layers.size and every i, layer in @layers {
+    layer.is_like(other.layers[i]) and layer.depth == other.layers[i].depth
+  }
+}
+
 // Changes anything about a layer but its id and its place.
 pub fn Scene.change_layer(edit self, id: Id, change: fn(edit Layer)) {
+  claim @layers.size == old @layers.size
+  claim every i, layer in old @layers { layer.id == id or identical(@layers[i], layer) }
+
   at = @position(id) else return
   var changed = copy @layers[at]
   change(edit changed)

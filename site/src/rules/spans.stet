@@ -1,5 +1,6 @@
 // Finds the moves whose easing is being edited.
 import ./curve { Curve }
+import ./keyframe { Keyframe }
 import ./layer { Id, Layer, Property }
 import ./move { Frame }
 import ./retime { Pin }
@@ -32,8 +33,37 @@ fn span_at(scene: Scene, pin: Pin) -> Span? {
   }
 }
 
+// Whether the keyframes that start these spans have the curve, and nothing else on the track
+// differs.
+spec fn is_eased(
+  before: Layer,
+  after: Layer,
+  property: Property,
+  changed: [Span],
+  curve: Curve,
+) -> Bool {
+  (was, now) = (before.track(property), after.track(property))
+  identical(now.still, was.still) and now.keys.size == was.keys.size and every i, key in was.keys {
+    pin = Pin { layer: before.id, property, frame: key.frame }
+    is_named = any span in changed { span.start == pin }
+    identical(now.keys[i], if is_named { Keyframe { ..key, easing: :curve(curve) } } else { key })
+  }
+}
+
 pub fn set_curve(edit scene: Scene, changed: [Span], curve: Curve) {
-  for span in changed {
+  claim scene.is_like(old scene)
+  claim every i, layer in old scene.layers {
+    every property: Property { is_eased(layer, scene.layers[i], property, changed, curve) }
+  }
+
+  for at, span in changed {
+    invariant scene.is_like(old scene)
+    invariant every i, layer in old scene.layers {
+      every property: Property {
+        is_eased(layer, scene.layers[i], property, changed[..at], curve)
+      }
+    }
+
     pin = span.start
     scene.change_layer(pin.layer, layer => layer.track(pin.property).set_curve(pin.frame, curve))
   }
