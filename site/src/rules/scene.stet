@@ -37,19 +37,58 @@ pub fn Scene.length(self) -> FrameCount { max(@frames, @key_frames().max() else 
 
 pub fn Scene.key_frames(self) -> List<Frame> { @layers.flat_map(layer => layer.key_frames()) }
 
-pub fn Scene.position(self, id: Id) -> Size? { @layers.find_where(layer => layer.id == id) }
+pub fn Scene.position(self, id: Id) -> Size? {
+  claim if result is some(at) { at < @layers.size and @layers[at].id == id }
+  claim every i, layer in @layers {
+    if layer.id == id { result == i }
+  }
+
+  @layers.find_where(layer => layer.id == id)
+}
+
+pub spec fn Scene.has(self, id: Id) -> Bool { @position(id) is not none }
 
 pub fn Scene.layer(self, id: Id) -> read Layer? { @layers.get(try @position(id)) }
 
+// Whether the layer at `inner` is the one at `outer`, or is anywhere inside it.
+spec fn encloses(layers: [Layer], outer: Int, inner: Int) -> Bool {
+  0 <= outer <= inner < layers.size
+    and every i in outer + 1..=inner { layers[i].depth > layers[outer].depth }
+}
+
+// Whether the layer at `inner` is directly inside the one at `outer`.
+spec fn is_parent(layers: [Layer], outer: Int, inner: Int) -> Bool {
+  encloses(layers, outer, inner) and layers[inner].depth == layers[outer].depth + 1
+}
+
+// Whether `inner` is the layer `outer`, or is anywhere inside it.
+pub spec fn Scene.holds(self, outer: Id, inner: Id?) -> Bool {
+  inner is some(id)
+    and @position(outer) is some(from)
+    and @position(id) is some(to)
+    and encloses(@layers, from, to)
+}
+
 pub fn Scene.parent(self, id: Id) -> Id? {
+  claim (result is not none) == (@position(id) is some(at) and @layers[at].depth > 0)
+  claim if result is some(found) {
+    @position(found) is some(outer) and @position(id) is some(at) and is_parent(@layers, outer, at)
+  }
+
   at = try @position(id)
   @layers[..at].last_where(layer => layer.depth < @layers[at].depth)?.id
 }
 
 // A layer and all that it's inside, from the outermost. The stage, which is none, has no lineage.
 pub fn Scene.lineage(self, id: Id?) -> List<Id> {
+  claim every layer in @layers { result.has(layer.id) == @holds(layer.id, id) }
+
   var ids = List<Id>(), next = id
   while next is some(current) {
+    invariant every layer in @layers {
+      (ids.has(layer.id) or @holds(layer.id, next)) == @holds(layer.id, id)
+    }
+
     ids.insert(0, current)
     next = @parent(current)
   }
@@ -58,6 +97,22 @@ pub fn Scene.lineage(self, id: Id?) -> List<Id> {
 }
 
 pub fn Scene.children(self, parent: Id?) -> List<Layer> {
+  claim every child in result {
+    identical(@layer(child.id), some(child)) and @parent(child.id) == parent
+  }
+
+  claim every layer in @layers {
+    if @parent(layer.id) == parent {
+      any child in result { child.id == layer.id }
+    }
+  }
+
+  claim every later in 0..result.size {
+    every earlier in 0..later {
+      (@position(result[earlier].id) else 0) < (@position(result[later].id) else 0)
+    }
+  }
+
   (start, end, depth) = @inside(parent) else return []
   @layers[start..end].filter(layer => layer.depth == depth)
 }
@@ -120,14 +175,47 @@ pub fn Scene.duplicate(edit self, id: Id) -> Id {
   ids[0]
 }
 
+// Whether two scenes both have this layer, with the same name, look and keyframes.
+pub spec fn Scene.shares(self, other: Scene, id: Id) -> Bool {
+  @layer(id) is some(own)
+    and other.layer(id) is some(theirs)
+    and identical(own, Layer { ..theirs, depth: own.depth })
+}
+
 // Removes a layer, with all that's in it.
 pub fn Scene.remove(edit self, id: Id) {
+  claim @frames == old @frames
+  claim every other: Id {
+    @has(other) == (old @has(other) and not old @holds(id, other))
+  }
+
+  claim every other: Id {
+    if @has(other) {
+      @shares(old self, other) and @parent(other) == old @parent(other)
+    }
+  }
+
   at = @position(id) else return
   @layers.remove_range(at, @end_of(at))
 }
 
+// A layer can go on the stage, or into any layer that it doesn't hold.
+pub spec fn Scene.can_nest(self, id: Id, parent: Id?) -> Bool {
+  @has(id) and if parent is some(outer) { @has(outer) and not @holds(id, outer) }
+}
+
 // Moves a layer in the outline, and leaves its values alone. `regroup.reparent` converts them too.
 pub fn Scene.relocate(edit self, id: Id, place: Place) {
+  claim succeeds == old @can_nest(id, place.parent)
+  claim if fails { identical(self, old self) } else { @parent(id) == place.parent }
+  claim @frames == old @frames
+  claim every other: Id { @has(other) == old @has(other) }
+  claim every other: Id {
+    if @has(other) { @shares(old self, other) }
+  }
+
+  claim every other: Id { other == id or @parent(other) == old @parent(other) }
+
   if @lineage(place.parent).has(id) { fail Refusal { reason: "A layer can't go inside itself." } }
   branch = @branch(id) else fail gone
   var changed = self
@@ -152,6 +240,11 @@ pub fn Scene.unused_name(self, name: Str) -> Text {
 }
 
 fn Scene.unused_ids(self, count: Size) -> List<Id> {
+  claim every id in result { not @has(id) }
+  claim every later in 0..result.size {
+    every earlier in 0..later { result[earlier] < result[later] }
+  }
+
   candidates: List<Id> = List.filled_by(@layers.size + count, i => i + 1)
   candidates.filter(id => @position(id) is none)
 }
@@ -159,6 +252,10 @@ fn Scene.unused_ids(self, count: Size) -> List<Id> {
 // The position just past the layer at `at` and all that's in it.
 fn Scene.end_of(self, at: Size) -> Size {
   require at < @layers.size
+
+  claim at < result <= @layers.size
+  claim every i in at + 1..result { @layers[i].depth > @layers[at].depth }
+  claim result == @layers.size or @layers[result].depth <= @layers[at].depth
 
   var end = at + 1
   while end < @layers.size and @layers[end].depth > @layers[at].depth { end += 1 }
@@ -177,7 +274,50 @@ fn Scene.inside(self, parent: Id?) -> (Size, Size, Size)? {
   (at + 1, @end_of(at), @layers[at].depth + 1)
 }
 
+// Whether these are one layer and all that's in it.
+spec fn is_branch(layers: [Layer]) -> Bool {
+  encloses(layers, 0, layers.size - 1)
+    and (every i in 1..layers.size { layers[i].depth <= layers[i - 1].depth + 1 })
+    and every later in 0..layers.size {
+      every earlier in 0..later { layers[earlier].id != layers[later].id }
+    }
+}
+
 fn Scene.insert(edit self, branch: [Layer], place: Place) {
+  proved require is_branch(branch)
+  proved require every layer in branch { not @has(layer.id) }
+
+  claim succeeds
+    == (old @layers.size + branch.size <= most_layers
+      and if place.parent is some(outer) { old @has(outer) })
+  claim @frames == old @frames
+  claim if fails { identical(self, old self) } else { @parent(branch[0].id) == place.parent }
+  claim every other: Id {
+    if old @has(other) {
+      @shares(old self, other) and @parent(other) == old @parent(other)
+    }
+  }
+
+  claim every other: Id {
+    if @has(other) {
+      old @has(other) or any layer in branch { layer.id == other }
+    }
+  }
+
+  claim if succeeds {
+    every layer in branch {
+      @layer(layer.id) is some(own) and identical(own, Layer { ..layer, depth: own.depth })
+    }
+  }
+
+  claim if succeeds {
+    every inner in 0..branch.size {
+      every outer in 0..inner {
+        if is_parent(branch, outer, inner) { @parent(branch[inner].id) == branch[outer].id }
+      }
+    }
+  }
+
   if @layers.size + branch.size > most_layers {
     fail Refusal { reason: "A scene has room for {most_layers} layers." }
   }
@@ -186,18 +326,5 @@ fn Scene.insert(edit self, branch: [Layer], place: Place) {
   next = @layers[start..end].find_where(layer => layer.id == place.before and layer.depth == depth)
   at = start + (next else end - start)
   indented = branch.map(layer => Layer { ..layer, depth: depth + layer.depth - branch[0].depth })
-  @set_outline(@layers[..at] + indented + @layers[at..])
-}
-
-fn Scene.set_outline(edit self, take layers: List<Layer>) {
-  require layers.size <= most_layers
-  require every i, layer in layers {
-    layer.depth <= (if i == 0 { 0 } else { layers[i - 1].depth + 1 })
-  }
-
-  require every later in 0..layers.size {
-    every earlier in 0..later { layers[earlier].id != layers[later].id }
-  }
-
-  @layers = layers
+  @layers = @layers[..at] + indented + @layers[at..]
 }
