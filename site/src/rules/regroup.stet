@@ -1,8 +1,9 @@
 // Changing what a layer is in, without moving it.
 import ./layer { Id, Layer, Look, Side }
-import ./move { Conversion, Frame }
+import ./move { Conversion, Frame, last_frame }
 import ./pose { Area, Point, Pose }
 import ./scene { Place, Refusal, Scene, gone }
+import ./track { Track }
 
 const too_far = Refusal { reason: "That would make the layer's numbers too large to keep." }
 
@@ -94,7 +95,7 @@ fn carried(layer: Layer, from: Pose, to: Pose) -> Layer? {
     x: try layer.x.converted(along_axis(origin.x, ratio, layer.look.width)),
     y: try layer.y.converted(along_axis(origin.y, ratio, layer.look.height)),
     scale: try layer.scale.converted(Conversion { times: ratio }),
-    opacity: try layer.opacity.converted(opacity_conversion(layer, from, to)),
+    opacity: try matched_opacity(layer.opacity, from, to),
   }
 }
 
@@ -105,9 +106,13 @@ fn along_axis(origin: F64, ratio: F64, side: Side) -> Conversion {
 
 // Opacity is left alone if matching it would take more than 100%, or would erase the layer for
 // good.
-fn opacity_conversion(layer: Layer, from: Pose, to: Pose) -> Conversion {
-  if from.opacity < 0.01 or to.opacity < 0.01 { return Conversion {} }
+fn matched_opacity(track: Track, from: Pose, to: Pose) -> Track? {
+  if from.opacity < 0.01 or to.opacity < 0.01 { return track }
   ratio = from.opacity / to.opacity
-  strongest = layer.opacity.keys.map(key => key.value).max() else layer.opacity.still
-  if min(strongest, 100.0) * ratio > 100.001 { Conversion {} } else { Conversion { times: ratio } }
+  strongest = track.keys.map(key => key.value).max() else track.still
+  if min(strongest, 100.0) * ratio > 100.001 { return track }
+
+  // An overshoot past 100% can't be seen, but it would be once the fade was made fainter.
+  would_show = ratio < 0.999999 and any frame in 0..=last_frame { track.value_at(frame) > 100.0001 }
+  (if would_show { track.capped(100.0) } else { track }).converted(Conversion { times: ratio })
 }

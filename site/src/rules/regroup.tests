@@ -1,5 +1,7 @@
 import ./curve { Curve, Preset }
+import ./layer { Property }
 import ./scene { box, outline }
+import ./sketches { Early, Pick, Sketch, scene_of, sketch_frames }
 import ./track { Track, track_of }
 
 test "a layer's numbers are converted to its new parent's pixels" {
@@ -14,28 +16,12 @@ test "a layer's numbers are converted to its new parent's pixels" {
   expect (moved.x.still, moved.y.still, moved.scale.still) == (100.0, 30.0, 50.0)
 }
 
-type Offset = Int where -800 <= it <= 800
-type Percent = Int where 50 <= it <= 200
-type Pick = Int where 0 <= it <= 4
-type Early = Int where 0 <= it <= 40
-data Sketch { inside: Pick, x: Offset, y: Offset, scale: Percent, preset: Preset, cut: Early }
-
-// Five layers, nested as the sketches say. Those that move have a split in the middle.
-fn scene_of(sketches: [Sketch; 5], moves: fn(Id) -> Bool) -> Scene {
-  var scene = Scene()
-  for i, sketch in sketches {
-    var layer = box("layer", x: F64(sketch.x), y: F64(sketch.y))
-    layer.scale = Track(F64(sketch.scale))
-    if moves(i + 1) {
-      layer.x = track_of([(0, F64(sketch.x)), (30, F64(sketch.y))], curve: sketch.preset.curve)
-      layer.scale = track_of([(5, F64(sketch.scale)), (35, 100.0)], curve: sketch.preset.curve)
-      layer.x.add_key(sketch.cut)
-    }
-
-    scene.add(layer, Place { parent: if sketch.inside < i { sketch.inside + 1 } else { none } })
-  }
-
-  scene
+// What the layers around `parent`, but not around `other`, do to a scale or an opacity.
+fn factor(scene: Scene, parent: Id?, other: Id?, property: Property, frame: Frame) -> F64 {
+  id = parent else return 1.0
+  if scene.lineage(other).has(id) { return 1.0 }
+  layer = scene.layer(id) else panic("a parent is in its scene")
+  layer.shown_at(property, frame) / 100.0 * factor(scene, scene.parent(id), other, property, frame)
 }
 
 test "among moving layers, any new parent is taken and nothing moves at the playhead" (
@@ -44,29 +30,88 @@ test "among moving layers, any new parent is taken and nothing moves at the play
   into: Pick?,
   playhead: Early,
 ) {
-  before = scene_of(sketches, _ => true)
-  parent: Id? = into.map(pick => pick + 1)
+  before = scene_of(sketches, (_, _) => true)
+  parent: Id? = into.map(pick => pick)
   var after = copy before
-  if before.lineage(parent).has(moved + 1) {
-    expect reparent(edit after, moved + 1, Place { parent }, playhead) fails Refusal { .. }
+  if before.lineage(parent).has(moved) {
+    expect reparent(edit after, moved, Place { parent }, playhead) fails Refusal { .. }
     return
   }
 
-  reparent(edit after, moved + 1, Place { parent }, playhead)
-  expect after.parent(moved + 1) == parent
+  // A curve that winds up far enough takes a scale down to nothing.
+  leaving = factor(before, before.parent(moved), parent, :scale, playhead)
+  joining = factor(before, parent, before.parent(moved), :scale, playhead)
+  var refusal: Refusal? = none
+  reparent(edit after, moved, Place { parent }, playhead) catch given { refusal = given }
+  expect refusal == if min(leaving, joining) < 0.01 { collapsed } else { none }
+  if refusal is not none { return }
+
+  expect after.parent(moved) == parent
   expect every id in 1..=5 { is_in_place(before, after, id, playhead) }
 }
 
-test "between still parents, a layer looks the same on every frame" (
+test "between still parents, every layer is in the same place on every frame" (
   sketches: [Sketch; 5],
   moved: Pick,
   into: Pick,
 ) {
-  before = scene_of(sketches, id => id == moved + 1)
-  if before.lineage(into + 1).has(moved + 1) { return }
+  before = scene_of(sketches, (id, _) => id == moved)
+  if before.lineage(into).has(moved) { return }
   var after = copy before
-  reparent(edit after, moved + 1, Place { parent: into + 1 }, 12)
-  expect looks_the_same(before, after, moved + 1)
+  reparent(edit after, moved, Place { parent: into }, 12)
+  expect every id in 1..=5 {
+    every frame in 0..=sketch_frames { is_in_place(before, after, id, frame) }
+  }
+}
+
+test "between still and opaque parents, a layer looks the same on every frame" (
+  sketches: [Sketch; 5],
+  moved: Pick,
+  into: Pick,
+) {
+  var before = scene_of(sketches, (id, _) => id == moved)
+  for id in 1..=5 {
+    if id != moved {
+      before.change_layer(id, layer => layer.opacity = Track(100.0))
+    }
+  }
+
+  if before.lineage(into).has(moved) { return }
+  var after = copy before
+  reparent(edit after, moved, Place { parent: into }, 12)
+  expect looks_the_same(before, after, moved)
+}
+
+test "a fade is matched to a new parent's opacity, or else left alone" (
+  sketches: [Sketch; 5],
+  moved: Pick,
+  into: Pick?,
+  playhead: Early,
+) {
+  before = scene_of(sketches, (_, property) => property == :opacity)
+  parent: Id? = into.map(pick => pick)
+  if before.lineage(parent).has(moved) { return }
+  var after = copy before
+  reparent(edit after, moved, Place { parent }, playhead)
+
+  (was, now) = (try before.layer(moved), try after.layer(moved))
+  leaving = factor(before, before.parent(moved), parent, :opacity, playhead)
+  joining = factor(before, parent, before.parent(moved), :opacity, playhead)
+  wanted = List.filled_by(sketch_frames + 1, at => was.shown_at(:opacity, at) * leaving / joining)
+  if min(leaving, joining) < 0.01 {
+    expect now.opacity == was.opacity
+  } else if was.opacity.frames().any(frame => wanted[frame] > 100.001) {
+    expect now.opacity == was.opacity
+  } else {
+    for frame in 0..=sketch_frames {
+      expect now.shown_at(:opacity, frame).is_near(min(wanted[frame], 100.0), 0.001)
+    }
+
+    if wanted[playhead] > 100.0 { return }
+    for id in 1..=5 {
+      expect after.pose_at(id, playhead).opacity.is_near(before.pose_at(id, playhead).opacity, 1e-5)
+    }
+  }
 }
 
 test "grouping and ungrouping change no frame" (
@@ -74,12 +119,31 @@ test "grouping and ungrouping change no frame" (
   pick: Pick,
   playhead: Early,
 ) {
-  before = scene_of(sketches, _ => true)
+  before = scene_of(sketches, (_, _) => true)
   var after = copy before
-  wrapper = group(edit after, pick + 1, playhead)
-  expect after.parent(pick + 1) == wrapper and looks_the_same(before, after, pick + 1)
+  wrapper = group(edit after, pick, playhead)
+  expect after.parent(pick) == wrapper and after.place(wrapper) == before.place(pick)
+  expect every id in 1..=5 { looks_the_same(before, after, id) }
   ungroup(edit after, wrapper, playhead)
-  expect after.place(pick + 1) == before.place(pick + 1) and looks_the_same(before, after, pick + 1)
+  expect after.place(pick) == before.place(pick) and outline(after) == outline(before)
+  expect every id in 1..=5 { looks_the_same(before, after, id) }
+}
+
+test "ungrouping a scaled, see-through group changes no frame, or the order of painting" (
+  sketches: [Sketch; 5],
+  pick: Pick,
+  playhead: Early,
+) {
+  before = scene_of(sketches, (id, _) => id != pick)
+  var after = copy before
+  ungroup(edit after, pick, playhead) catch _ {
+    expect (try before.layer(pick)).opacity.still < 1.0 and after == before
+    return
+  }
+
+  others = before.layers.map(layer => layer.id).filter(id => id != pick)
+  expect after.layers.map(layer => layer.id) == others
+  expect others.all(id => looks_the_same(before, after, id))
 }
 
 test "a split that no CSS curve can express survives a new parent" {
@@ -104,6 +168,16 @@ test "a parent with no size is refused, but layers can be regrouped inside it" {
   expect outline(scene) == "card .Group 1 ..chip"
 }
 
+test "it's the parents' scales together that have to reach 1%" {
+  var scene = Scene()
+  outer = scene.add(Layer { ..box("outer"), scale: Track(5.0) })
+  inner = scene.add(Layer { ..box("inner"), scale: Track(19.0) }, Place { parent: outer })
+  chip = scene.add(box("chip"))
+  expect reparent(edit scene, chip, Place { parent: inner }, 0) fails collapsed
+  scene.change_layer(inner, layer => layer.scale = Track(21.0))
+  expect reparent(edit scene, chip, Place { parent: inner }, 0) succeeds
+}
+
 test "opacity is matched where that's possible" {
   (own, expected) = each((40.0, 80.0), (60.0, 60.0))
   var scene = Scene()
@@ -111,6 +185,17 @@ test "opacity is matched where that's possible" {
   chip = scene.add(Layer { ..box("chip"), opacity: Track(own) })
   reparent(edit scene, chip, Place { parent: card }, 0)
   expect scene.layer(chip)?.opacity.still == expected
+}
+
+test "a fade's unseen overshoot doesn't show once it leaves a see-through group" {
+  var fade = track_of([(0, 0.0), (30, 100.0)], curve: Preset.overshoot.curve)
+  fade.add_key(each(0, 17))
+  var scene = Scene()
+  veil = scene.add(Layer { ..box("veil"), kind: :group, opacity: Track(50.0) })
+  chip = scene.add(Layer { ..box("chip"), opacity: fade }, Place { parent: veil })
+  before = copy scene
+  each(reparent(edit scene, chip, Place {}, 17), ungroup(edit scene, veil, 17))
+  expect scene.pose_at(chip, 17).opacity == 0.5 and looks_the_same(before, scene, chip)
 }
 
 test "leaving a parent that hasn't faded in yet doesn't erase a layer" {

@@ -177,6 +177,26 @@ pub fn Track.converted(self, conversion: Conversion) -> Track? {
   with_keys(try conversion.apply(@still), keys)
 }
 
+// The same motion, but holding at `most` wherever it went higher. That takes a keyframe on each
+// side of every place where it crosses.
+pub fn Track.capped(self, most: Amount) -> Track {
+  var track = copy self
+  for frame in 0..last_frame {
+    if (@value_at(frame) >= most) != (@value_at(frame + 1) >= most) {
+      track.add_key(frame)
+      track.add_key(frame + 1)
+    }
+  }
+
+  keys = track.keys.map(key => if key.value >= most {
+    Keyframe { frame: key.frame, value: most }
+  } else {
+    key
+  })
+
+  Track { still: min(@still, most), keys }
+}
+
 spec fn have_own_frames(keys: [Keyframe]) -> Bool {
   every later in 0..keys.size {
     every earlier in 0..later { keys[earlier].frame != keys[later].frame }

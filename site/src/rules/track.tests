@@ -80,3 +80,13 @@ test "a pulse that's made in the middle of a hold eases both ways" {
   expect played(track)
     == played(track_of([(0, 0.0), (20, 100.0), (40, 0.0)], curve: Preset.standard.curve))
 }
+
+test "a capped track holds at its cap, and is otherwise as it was" (
+  curve: Curve,
+  cut: Early,
+  most: u8,
+) {
+  var track = track_of([(5, -40.0), (25, 200.0), (35, 0.0)], curve: curve)
+  track.add_key(cut)
+  expect played(track.capped(F64(most))) == played(track).map(value => min(value, F64(most)))
+}
