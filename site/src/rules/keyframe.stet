@@ -40,6 +40,24 @@ fn joins(part: Part, from: Keyframe, to: Keyframe) -> Bool {
 fn is_same(a: Amount, b: Amount) -> Bool { a == b or (a - b).abs() <= 1e-7 }
 
 pub fn Keyframe.converted(self, conversion: Conversion) -> Keyframe? {
+  claim if result is some(key) {
+    key.frame == @frame and key.value == @value * conversion.times + conversion.plus
+  }
+
+  // The curve is kept. A part's whole move is converted too, or it wouldn't meet its keyframes.
+  claim if result is some(key) {
+    match @easing {
+      :curve(_) => identical(key.easing, @easing)
+      :part(was) => key.easing is :part(now)
+        and identical(now, Part {
+          ..was,
+          whole: Move { ..was.whole, from: now.whole.from, to: now.whole.to },
+        })
+        and now.whole.from == conversion.apply(was.whole.from)
+        and now.whole.to == conversion.apply(was.whole.to)
+    }
+  }
+
   var key = Keyframe { ..self, value: try conversion.apply(@value) }
   if edit key.easing is :part(part) {
     part.whole.from = try conversion.apply(part.whole.from)

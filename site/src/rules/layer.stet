@@ -98,20 +98,48 @@ pub fn Layer.set(edit self, property: Property, frame: Frame, value: F64) {
 }
 
 pub fn Layer.animated(self) -> List<Property> {
+  claim every property: Property { result.has(property) == @track(property).is_animated() }
+
   Property.all.filter(property => @track(property).is_animated())
 }
 
-pub fn Layer.is_animated(self) -> Bool { not @animated().is_empty() }
+pub fn Layer.is_animated(self) -> Bool {
+  claim result == any property: Property { @track(property).is_animated() }
+
+  not @animated().is_empty()
+}
 
 // The frames on which any of its properties has a keyframe, in order.
 pub fn Layer.key_frames(self) -> List<Frame> {
+  claim every frame: Frame {
+    result.has(frame) == any property: Property { @track(property).has_key(frame) }
+  }
+
+  claim result.is_empty() != @is_animated()
+  claim every frame in result { result[0] <= frame <= result[result.size - 1] }
+
   var frames = List<Frame>()
-  for property in Property.all {
-    for key in @track(property).keys {
+  for done, property in Property.all {
+    invariant every frame: Frame {
+      frames.has(frame) == any it: Property { Int(it) < done and @track(it).has_key(frame) }
+    }
+
+    spec earlier = frames
+    for at, key in @track(property).keys {
+      invariant every frame: Frame {
+        frames.has(frame)
+          == (earlier.has(frame) or any i in 0..at { @track(property).keys[i].frame == frame })
+      }
+
       if not frames.has(key.frame) { frames.push(key.frame) }
     }
   }
 
+  prove every property: Property {
+    if @track(property).is_animated() { frames.has(@track(property).keys[0].frame) }
+  }
+
+  prove if frames.size > 0 { frames.has(frames[0]) and @is_animated() }
   frames.sorted()
 }
 

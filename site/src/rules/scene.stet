@@ -96,6 +96,11 @@ pub fn Scene.lineage(self, id: Id?) -> List<Id> {
   ids
 }
 
+// Whether one layer is listed, and so painted, before another.
+pub spec fn Scene.is_behind(self, back: Id, front: Id) -> Bool {
+  @position(back) is some(earlier) and @position(front) is some(later) and earlier < later
+}
+
 pub fn Scene.children(self, parent: Id?) -> List<Layer> {
   claim every child in result {
     identical(@layer(child.id), some(child)) and @parent(child.id) == parent
@@ -108,9 +113,7 @@ pub fn Scene.children(self, parent: Id?) -> List<Layer> {
   }
 
   claim every later in 0..result.size {
-    every earlier in 0..later {
-      (@position(result[earlier].id) else 0) < (@position(result[later].id) else 0)
-    }
+    every earlier in 0..later { @is_behind(result[earlier].id, result[later].id) }
   }
 
   (start, end, depth) = @inside(parent) else return []

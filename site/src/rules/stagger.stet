@@ -24,12 +24,46 @@ pub data Stagger { model: Id, gap: Gap = 3, order: Order = :forward, rest: Rest 
 // When one item of the list begins and ends its move.
 pub data Cue { item: Layer, start: Int, end: Int }
 
-// The list begins when its earliest item does, so staggering it again doesn't make it drift.
+// Whether a layer is the model or one of its siblings.
+spec fn Stagger.lists(self, scene: Scene, id: Id) -> Bool {
+  scene.parent(id) == scene.parent(@model)
+}
+
 pub fn Stagger.cues(self, scene: Scene) -> List<Cue> {
+  // If there's a move to spread, each sibling has one cue, in the list's order.
+  claim every cue in result {
+    identical(scene.layer(cue.item.id), some(cue.item)) and @lists(scene, cue.item.id)
+  }
+
+  claim if scene.layer(@model) is some(model) and model.is_animated() {
+    every layer in scene.layers {
+      if @lists(scene, layer.id) {
+        any cue in result { cue.item.id == layer.id }
+      }
+    }
+  }
+
+  claim every later in 0..result.size {
+    every earlier in 0..later {
+      scene.is_behind(result[earlier].item.id, result[later].item.id)
+    }
+  }
+
+  // Each item begins one gap from its neighbor.
+  claim every i in 1..result.size {
+    result[i].start - result[i - 1].start == match @order {
+      :forward => @gap
+      :backward => -@gap
+      :outward => if 2 * i > result.size { @gap } else if 2 * i < result.size { -@gap } else { 0 }
+    }
+  }
+
   model = scene.layer(@model) else return []
   frames = model.key_frames()
   length = (frames.last() else return []) - frames[0]
   items = scene.children(scene.parent(@model))
+
+  // The list begins when its earliest item does, so staggering it again doesn't make it drift.
   start = items.flat_map(item => model.animated().flat_map(it => item.track(it).frames())).min()
 
   List.filled_by(items.size, i => {
@@ -38,14 +72,54 @@ pub fn Stagger.cues(self, scene: Scene) -> List<Cue> {
   })
 }
 
+// How much later than the model's an item's keyframes are.
+spec fn Cue.delay(self, model: Layer) -> Int { @start - (model.key_frames().first() else 0) }
+
+// Whether a track has all of the model's keyframes and no others, in the item's place and at its
+// cue.
+spec fn Stagger.is_cued(self, track: Track, cue: Cue, model: Layer, property: Property) -> Bool {
+  source = model.track(property)
+  track.keys.size == source.keys.size and every key in source.keys {
+    key.converted(@conversion(cue.item, model, property)) is some(placed)
+      and track.has_copy(placed, key.frame + cue.delay(model))
+  }
+}
+
+// Whether an item's move would stay on the timeline, with numbers that can be kept.
+spec fn Stagger.fits(self, cue: Cue, model: Layer, property: Property) -> Bool {
+  source = model.track(property)
+  source.can_convert(@conversion(cue.item, model, property))
+    and every key in source.keys { 0 <= key.frame + cue.delay(model) <= last_frame }
+}
+
 // Replaces each item's keyframes for the properties that the model animates, and no others.
 pub fn Stagger.apply(self, edit scene: Scene) {
   claim if fails { identical(scene, old scene) }
+  claim succeeds
+    == ((old scene).layer(@model) is some(model) and every cue in @cues(old scene) {
+      every property in model.animated() { @fits(cue, model, property) }
+    })
+
+  // Each item gets the whole move, when the preview said that it would.
+  claim if succeeds and (old scene).layer(@model) is some(model) {
+    every cue in @cues(old scene) { @has_moves(scene, cue, model, model.animated()) }
+  }
+
+  // Other layers and other properties are left alone.
+  claim @spares_the_rest(old scene, scene)
 
   model = scene.layer(@model) else fail gone
+  (cues, properties) = (@cues(scene), model.animated())
   var changed = scene
-  for cue in @cues(scene) {
-    for property in model.animated() {
+  for at, cue in cues {
+    invariant @spares_the_rest(scene, changed)
+    invariant every done in cues[..at] { @has_moves(changed, done, model, properties) }
+
+    for count, property in properties {
+      invariant @spares_the_rest(scene, changed)
+      invariant every done in cues[..at] { @has_moves(changed, done, model, properties) }
+      invariant @has_moves(changed, cue, model, properties[..count])
+
       track = @track_for(cue, model, property)
         else fail Refusal { reason: "That wouldn't fit. A scene lasts at most ten seconds." }
       changed.change_layer(cue.item.id, item => item.track(property) = track)
@@ -55,18 +129,61 @@ pub fn Stagger.apply(self, edit scene: Scene) {
   scene = changed
 }
 
-// A position moves by the same distance as the model's, and a scale or opacity by the same ratio.
+spec fn Stagger.spares_the_rest(self, before: Scene, after: Scene) -> Bool {
+  after.is_like(before) and every i, layer in before.layers {
+    every property: Property {
+      (@lists(before, layer.id)
+          and before.layer(@model) is some(model)
+          and model.track(property).is_animated())
+        or identical(after.layers[i].track(property), layer.track(property))
+    }
+  }
+}
+
+spec fn Stagger.has_moves(
+  self,
+  scene: Scene,
+  cue: Cue,
+  model: Layer,
+  properties: [Property],
+) -> Bool {
+  scene.layer(cue.item.id) is some(item) and every property in properties {
+    @fits(cue, model, property) and @is_cued(item.track(property), cue, model, property)
+  }
+}
+
 fn Stagger.track_for(self, cue: Cue, model: Layer, property: Property) -> Track? {
+  proved require model.track(property).is_animated()
+
+  claim (result is not none) == @fits(cue, model, property)
+  claim if result is some(track) { @is_cued(track, cue, model, property) }
+
   source = model.track(property)
-  from = source.value_at(@rest.frame)
-  to = cue.item.track(property).value_at(@rest.frame)
-  conversion = match property {
+  delay = try Shift.of(cue.start - try model.key_frames().first())
+  (try source.converted(@conversion(cue.item, model, property))).shifted(source.frames(), delay)
+}
+
+fn Stagger.conversion(self, item: Layer, model: Layer, property: Property) -> Conversion {
+  from = model.track(property).value_at(@rest.frame)
+  to = item.track(property).value_at(@rest.frame)
+  conversion_between(from, to, property)
+}
+
+// A position moves by the same distance as the model's, and a scale or opacity by the same ratio.
+fn conversion_between(from: Amount, to: Amount, property: Property) -> Conversion {
+  // An item keeps its own place in the list, and isn't drawn onto the model's.
+  claim if property is :x | :y {
+    result.times == 1.0 and (from + result.plus - to).abs() <= 1e-6
+  }
+
+  claim if property is :scale | :opacity and from >= 1.0 and to >= 1.0 {
+    result.plus == 0.0 and (from * result.times - to).abs() <= 1e-6
+  }
+
+  match property {
     :x | :y => Conversion { plus: to - from }
     :scale | :opacity => Conversion { times: if min(from, to) < 1.0 { 1.0 } else { to / from } }
   }
-
-  delay = try Shift.of(cue.start - try model.key_frames().first())
-  (try source.converted(conversion)).shifted(source.frames(), delay)
 }
 
 // How many gaps an item waits.

@@ -170,11 +170,23 @@ pub fn Track.shifted(self, frames: [Frame], by: Shift) -> Track? {
   with_keys(@still, keys)
 }
 
+pub spec fn Track.can_convert(self, conversion: Conversion) -> Bool {
+  conversion.apply(@still) is not none
+    and every key in @keys { key.converted(conversion) is not none }
+}
+
 // The same motion in other units, or none if a value would be out of range.
 pub fn Track.converted(self, conversion: Conversion) -> Track? {
+  claim (result is not none) == @can_convert(conversion)
+  claim if result is some(track) {
+    identical(conversion.apply(@still), some(track.still))
+      and track.keys.size == @keys.size
+      and every i, key in @keys { identical(key.converted(conversion), some(track.keys[i])) }
+  }
+
   var keys = List<Keyframe>()
   for key in @keys { keys.push(try key.converted(conversion)) }
-  with_keys(try conversion.apply(@still), keys)
+  Track { still: try conversion.apply(@still), keys }
 }
 
 // The same motion, but holding at `most` wherever it went higher. That takes a keyframe on each
