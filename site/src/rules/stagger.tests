@@ -1,5 +1,6 @@
-import ./curve { Preset }
+import ./curve { Curve, Preset }
 import ./scene { Place, box }
+import ./sketches { Pick, Reworks, Sketch, reworked, scene_of }
 import ./track { pinned, track_of }
 
 // The list's id is 1, and its rows' are 2 to 5. The first row rises into place and fades in.
@@ -29,6 +30,78 @@ test "each item makes the same move, later, and ends as it was" {
   expect third.x == Track(2.0) and first == list().layers[1]
   expect every at in 0..30 {
     third.y.value_at(at + 8).is_near(first.y.value_at(at) + 100.0, 1e-9)
+  }
+}
+
+test "a split move is staggered just as the whole one would be" {
+  curve = each(Preset.overshoot.curve, Curve(1.0, 2.5, 0.0, -1.5))
+  whole = track_of([(6, 20.1), (26, 0.1)], curve: curve)
+  var scene = list()
+  scene.change_layer(2, row => {
+    row.y = whole
+    row.y.add_key(13)
+    row.y.add_key(17)
+  })
+
+  Stagger { model: 2, gap: 4 }.apply(edit scene)
+  third = scene.layers[3].y
+  expect third.frames() == [14, 21, 25, 34]
+  expect every at in 0..30 {
+    third.value_at(at + 8).is_near(whole.value_at(at) + 99.9, 1e-9)
+  }
+}
+
+// How many gaps an item waits, by counting those that go before it.
+fn plain_turn(order: Order, index: Int, count: Int) -> Int {
+  (above, below) = (index, count - 1 - index)
+  match order {
+    :forward => above
+    :backward => below
+    :outward => (count - 1) / 2 - min(above, below)
+  }
+}
+
+test "each item plays the model's move on every frame, however that was split or edited" (
+  sketches: [Sketch; 5],
+  reworks: Reworks,
+  still: Property,
+  chosen: Pick,
+  gap: Gap,
+  order: Order,
+  rest: Rest,
+) {
+  before =
+    reworked(scene_of(sketches, (id, property) => id != chosen or property != still), reworks)
+  var after = copy before
+  stagger = Stagger { model: chosen, gap, order, rest }
+  stagger.apply(edit after)
+
+  model = try before.layer(chosen)
+  items = before.layers.filter(layer => before.parent(layer.id) == before.parent(chosen))
+  moving = Property.all.filter(property => model.track(property).keys.size > 0)
+  if moving.is_empty() { return }
+  own_frames = moving.flat_map(property => model.track(property).frames())
+  (first, last) = (try own_frames.min(), try own_frames.max())
+  earliest = try items.flat_map(item => moving.flat_map(it => item.track(it).frames())).min()
+  resting: Frame = if rest == :leaving { 0 } else { 600 }
+  for i, item in items {
+    delay = earliest + gap * plain_turn(order, i, items.size) - first
+    cue = stagger.cues(before)[i]
+    expect (cue.item.id, cue.start, cue.end) == (item.id, first + delay, last + delay)
+    for property in moving {
+      (source, played) = (model.track(property), (try after.layer(item.id)).track(property))
+      (from, to) = (source.value_at(resting), item.track(property).value_at(resting))
+      for frame in first..=last {
+        var wanted: F64 = source.value_at(frame)
+        if property is :x | :y {
+          wanted += to - from
+        } else if from >= 1.0 and to >= 1.0 {
+          wanted *= to / from
+        }
+
+        expect played.value_at(frame + delay).is_near(wanted, 1e-6)
+      }
+    }
   }
 }
 
