@@ -1,4 +1,7 @@
+import ./examples { Example }
+import ./move { last_frame }
 import ./scene { box }
+import ./sketches { Early, Reworks, Sketch, reworked, scene_of }
 import ./track { track_of }
 
 pub fn opening() -> Scene {
@@ -29,8 +32,6 @@ fn replayed(written: [Step], frame: Frame) -> F64? {
   step.from + (step.to - step.from) * share
 }
 
-type Early = Int where 0 <= it <= 40
-
 test "the steps retrace a move, however it's split" (
   curve: Curve,
   cuts: List<Early>,
@@ -55,4 +56,112 @@ test "splitting a preset gives just two steps" {
 test "a fade that overshoots is one step, since a browser stops at 100% too" {
   track = track_of([(0, 0.0), (24, 100.0)], curve: Preset.overshoot.curve)
   expect steps(track, :opacity).map(step => step.curve) == [Preset.overshoot.curve]
+}
+
+// What follows plays the copied table as a developer would. It reads only the text, and shares no
+// arithmetic with the editor.
+
+// CSS's cubic-bezier(), from the polynomial that defines it.
+fn bezier(handles: [F64], time: F64) -> F64 {
+  var at = 0.5, step = 0.25
+  for _ in 0..52 {
+    at += if cubic(handles[0], handles[2], at) < time { step } else { -step }
+    step /= 2.0
+  }
+
+  cubic(handles[1], handles[3], at)
+}
+
+fn cubic(first: F64, second: F64, at: F64) -> F64 {
+  rest = 1.0 - at
+  3.0 * rest * rest * at * first + 3.0 * rest * at * at * second + at * at * at
+}
+
+// `start` and `end` are in frames.
+data Copied {
+  layer: Text,
+  property: Text,
+  from: F64,
+  to: F64,
+  start: F64,
+  end: F64,
+  handles: List<F64>,
+}
+
+fn read_row(cells: [Text]) -> Copied? {
+  [layer, property, from, to, delay, duration, easing] = cells else return none
+  unit = if property == "X" or property == "Y" { "px" } else { "%" }
+  numbers = if easing == "linear" {
+    "0, 0, 1, 1"
+  } else {
+    try (try easing.strip_prefix("cubic-bezier(")).strip_suffix(")")
+  }
+
+  Copied {
+    layer,
+    property,
+    from: try (try from.strip_suffix(unit)).to_float(),
+    to: try (try to.strip_suffix(unit)).to_float(),
+    start: try frame_at(try delay.to_int()),
+    end: try frame_at((try delay.to_int()) + (try duration.to_int())),
+    handles: numbers.split(',').list().filter_map(number => number.trim().to_float()),
+  }
+}
+
+// Returns none unless the time is a frame's, to the nearest millisecond.
+fn frame_at(time: Int) -> F64? {
+  frame = (F64(time) * 0.06).round()
+  if (frame / 0.06).is_near(F64(time), 0.5) { frame } else { none }
+}
+
+fn play(moves: [Copied], frame: F64) -> F64? {
+  row = moves.last_where(it => it.start < frame) else return moves.first()?.from
+  if frame >= row.end { return row.to }
+  value = row.from
+    + (row.to - row.from) * bezier(row.handles, (frame - row.start) / (row.end - row.start))
+  if row.property == "Opacity" { value.clamp(0.0, 100.0) } else { value }
+}
+
+// The scene's animated layers need different names.
+fn expect_table_retraces(scene: Scene) {
+  table = rows(scene)
+  lines: List<List<Text>> = as_markdown(table)
+    .lines()[2..]
+    .map(line => line[2..line.size - 2].split_text(" | ").list().map(cell => cell))
+  expect clipboard_text.read(as_spreadsheet(table))[1..] == lines
+  copied = lines.filter_map(cells => read_row(cells))
+  expect copied.size == lines.size
+
+  for layer in scene.layers {
+    for property in Property.all {
+      moves = copied.filter(row => row.layer == layer.name and row.property == property.label)
+      expect every i in 1..moves.size { moves[i - 1].end <= moves[i].start }
+      for frame in 0..=scene.length() {
+        played = play(moves, F64(frame)) else layer.shown_at(property, 0).round_to(2)
+        expect played.is_near(layer.shown_at(property, frame), 0.25)
+      }
+    }
+  }
+}
+
+test "the copied table retraces each example" { expect_table_retraces(each(Example.all).scene()) }
+
+test "the copied table retraces split moves that are stretched, retimed, staggered or regrouped" (
+  sketches: [Sketch; 5],
+  reworks: Reworks,
+) {
+  expect_table_retraces(reworked(scene_of(sketches, (_, _) => true), reworks))
+}
+
+test "the copied table retraces the longest and farthest moves, on any curve" (
+  curve: Curve,
+  cuts: [Frame; 3],
+  property: Property,
+) {
+  var layer = box("card")
+  layer.track(property) = track_of([(0, property.least), (last_frame, property.most)], curve: curve)
+  for cut in cuts { layer.track(property).add_key(cut) }
+  var scene = Scene()
+  scene.add(layer)
+  expect_table_retraces(scene)
 }
