@@ -94,7 +94,10 @@ pub type Reworks = [(Rework, Pick, Early); 6]
 
 // A change that's refused is passed over, as it is on the page.
 pub fn reworked(take scene: Scene, reworks: Reworks) -> Scene {
-  for (rework, id, frame) in reworks { rework.apply(edit scene, id, frame) catch _ {} }
+  for (rework, id, frame) in reworks {
+    rework.apply(edit scene, id, frame) catch _ {}
+  }
+
   scene
 }
 
