@@ -14,8 +14,23 @@ const collapsed = Refusal {
 // Gives a layer a new parent. All of its keyframes are converted to that parent's pixels as they
 // are at the playhead, so if neither parent is animated, it looks the same on every frame.
 pub fn reparent(edit scene: Scene, id: Id, place: Place, playhead: Frame) {
+  claim if succeeds { scene.parent(id) == place.parent }
   claim if succeeds { is_in_place(old scene, scene, id, playhead) }
   claim if fails { identical(scene, old scene) }
+  claim if not (old scene).can_nest(id, place.parent) { fails }
+
+  // The layer keeps its name and its look.
+  claim if (old scene).layer(id) is some(was) { scene.layer(id) is some(now) and now.is_like(was) }
+
+  // The layers inside it stay in place too.
+  claim every inner: Id {
+    if succeeds and (old scene).holds(id, inner) { is_in_place(old scene, scene, inner, playhead) }
+  }
+
+  // No layer comes or goes, and every other one keeps its parent, its look and its keyframes.
+  claim scene.frames == (old scene).frames
+  claim every other: Id { scene.has(other) == (old scene).has(other) }
+  claim differ_only_in(old scene, scene, id)
 
   layer = scene.layer(id) else fail gone
   var changed = scene
@@ -26,8 +41,17 @@ pub fn reparent(edit scene: Scene, id: Id, place: Place, playhead: Frame) {
   changed.change_layer(id, it => it = converted)
 
   // Only rounding at an enormous scale should fail this.
-  if not is_in_place(scene, changed, id, playhead) { fail too_far }
+  branch = scene.branch(id) else fail gone
+  if not branch.all(it => is_in_place(scene, changed, it.id, playhead)) { fail too_far }
   scene = changed
+}
+
+spec fn differ_only_in(before: Scene, after: Scene, id: Id) -> Bool {
+  every other: Id {
+    if other != id and before.has(other) {
+      after.shares(before, other) and after.parent(other) == before.parent(other)
+    }
+  }
 }
 
 // Whether a layer covers the same part of the stage in two scenes, to a thousandth of a pixel.
@@ -47,6 +71,8 @@ pub fn looks_the_same(before: Scene, after: Scene, id: Id) -> Bool {
 
 // Wraps a layer in a new group of its own size, and returns that group's id.
 pub fn group(edit scene: Scene, id: Id, playhead: Frame) -> Id {
+  claim if fails { identical(scene, old scene) } else { scene.parent(id) == result }
+
   layer = scene.layer(id) else fail gone
   look = Look { width: layer.look.width, height: layer.look.height }
   (x, y) = (layer.x.value_at(playhead).round(), layer.y.value_at(playhead).round())
@@ -60,6 +86,8 @@ pub fn group(edit scene: Scene, id: Id, playhead: Frame) -> Id {
 
 // Puts a group's children where the group was.
 pub fn ungroup(edit scene: Scene, id: Id, playhead: Frame) {
+  claim if fails { identical(scene, old scene) } else { not scene.has(id) }
+
   layer = scene.layer(id) else fail gone
   if layer.is_animated() {
     fail Refusal { reason: "{layer.name} has keyframes of its own, which ungrouping would lose." }

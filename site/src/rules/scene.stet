@@ -154,6 +154,8 @@ pub spec fn Scene.is_like(self, other: Scene) -> Bool {
 pub fn Scene.change_layer(edit self, id: Id, change: fn(edit Layer)) {
   claim @layers.size == old @layers.size
   claim every i, layer in old @layers { layer.id == id or identical(@layers[i], layer) }
+  claim every other: Id { @position(other) == old @position(other) }
+  claim every other: Id { @parent(other) == old @parent(other) }
 
   at = @position(id) else return
   var changed = copy @layers[at]
@@ -265,7 +267,8 @@ fn Scene.end_of(self, at: Size) -> Size {
   end
 }
 
-fn Scene.branch(self, id: Id) -> List<Layer>? {
+// A layer, and then all that's in it.
+pub fn Scene.branch(self, id: Id) -> List<Layer>? {
   at = try @position(id)
   @layers[at..@end_of(at)]
 }
