@@ -32,6 +32,17 @@ pub fn reparent(edit scene: Scene, id: Id, place: Place, playhead: Frame) {
   claim every other: Id { scene.has(other) == (old scene).has(other) }
   claim differ_only_in(old scene, scene, id)
 
+  // A layer that isn't inside it has exactly the pose that it had, on every frame.
+  claim every other: Id {
+    every frame: Frame {
+      if (old scene).has(other) and not (old scene).holds(id, other) {
+        identical(scene.pose_at(other, frame), (old scene).pose_at(other, frame))
+      }
+    }
+  } by {
+    outsiders_stay(old scene, scene, id, other, frame)
+  }
+
   layer = scene.layer(id) else fail gone
   var changed = scene
   changed.relocate(id, place)
@@ -52,6 +63,14 @@ spec fn differ_only_in(before: Scene, after: Scene, id: Id) -> Bool {
       after.shares(before, other) and after.parent(other) == before.parent(other)
     }
   }
+}
+
+proof fn outsiders_stay(before: Scene, after: Scene, id: Id, other: Id, frame: Frame) {
+  require differ_only_in(before, after, id), before.has(other), not before.holds(id, other)
+  decreases before.position(other) else 0
+  claim identical(after.nested_pose(other, frame), before.nested_pose(other, frame))
+
+  if before.parent(other) is some(parent) { outsiders_stay(before, after, id, parent, frame) }
 }
 
 // Whether a layer covers the same part of the stage in two scenes, to a thousandth of a pixel.

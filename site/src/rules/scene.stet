@@ -79,15 +79,25 @@ pub fn Scene.parent(self, id: Id) -> Id? {
   @layers[..at].last_where(layer => layer.depth < @layers[at].depth)?.id
 }
 
+// Whether each of these layers is the parent of the next.
+spec fn Scene.is_chain(self, ids: [Id]) -> Bool {
+  every i in 1..ids.size { @parent(ids[i]) == ids[i - 1] }
+}
+
 // A layer and all that it's inside, from the outermost. The stage, which is none, has no lineage.
 pub fn Scene.lineage(self, id: Id?) -> List<Id> {
   claim every layer in @layers { result.has(layer.id) == @holds(layer.id, id) }
+  claim result.last() == id and @is_chain(result)
+  claim if result.size > 0 { @parent(result[0]) is none }
 
   var ids = List<Id>(), next = id
   while next is some(current) {
     invariant every layer in @layers {
       (ids.has(layer.id) or @holds(layer.id, next)) == @holds(layer.id, id)
     }
+
+    invariant @is_chain(ids)
+    invariant if ids.size > 0 { ids.last() == id and @parent(ids[0]) == next } else { next == id }
 
     ids.insert(0, current)
     next = @parent(current)
@@ -127,16 +137,33 @@ pub fn Scene.place(self, id: Id) -> Place {
   Place { parent, before: siblings.get((siblings.find(id) else siblings.size) + 1) }
 }
 
-// A layer's pose on the stage.
-pub fn Scene.pose_at(self, id: Id?, frame: Frame) -> Pose { @pose_through(@lineage(id), frame) }
+// A layer's pose on the stage is its own, inside its parent's.
+pub spec fn Scene.nested_pose(self, id: Id?, frame: Frame) -> Pose {
+  decreases if id is some(own) and @position(own) is some(at) { at + 1 } else { 0 }
+
+  found = id else return Pose {}
+  layer = @layer(found) else return Pose {}
+  @nested_pose(@parent(layer.id), frame).holding(layer.pose_at(frame))
+}
+
+pub fn Scene.pose_at(self, id: Id?, frame: Frame) -> Pose {
+  claim identical(result, @nested_pose(id, frame))
+
+  @pose_through(@lineage(id), frame)
+}
 
 // What a layer covers on the stage.
 pub fn Scene.area_at(self, id: Id, frame: Frame) -> Area? { @layer(id)?.area(@pose_at(id, frame)) }
 
 // The pose that comes of putting each of these layers inside the one before it.
 pub fn Scene.pose_through(self, ids: [Id], frame: Frame) -> Pose {
+  spec is_lineage = @is_chain(ids) and if ids.size > 0 { @parent(ids[0]) is none }
+  claim if is_lineage { identical(result, @nested_pose(ids.last(), frame)) }
+
   var pose = Pose {}
-  for id in ids {
+  for at, id in ids {
+    invariant if is_lineage { identical(pose, @nested_pose(ids[..at].last(), frame)) }
+
     if @layer(id) is some(layer) { pose = pose.holding(layer.pose_at(frame)) }
   }
 
