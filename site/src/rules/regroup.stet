@@ -1,9 +1,11 @@
 // Changing what a layer is in, without moving it.
-import ./layer { Id, Layer, Look, Side }
-import ./move { Conversion, Frame, last_frame }
+import ./layer { Id, Layer, Look, Property, Side }
+import ./move { Amount, Conversion, Frame, last_frame }
 import ./pose { Area, Point, Pose }
 import ./scene { Place, Refusal, Scene, gone }
 import ./track { Track }
+
+part proofs/regroup
 
 const too_far = Refusal { reason: "That would make the layer's numbers too large to keep." }
 
@@ -18,6 +20,7 @@ pub fn reparent(edit scene: Scene, id: Id, place: Place, playhead: Frame) {
   claim if succeeds { is_in_place(old scene, scene, id, playhead) }
   claim if fails { identical(scene, old scene) }
   claim if not (old scene).can_nest(id, place.parent) { fails }
+  claim if is_plain_change(old scene, id, place.parent, playhead) { succeeds }
 
   // The layer keeps its name and its look.
   claim if (old scene).layer(id) is some(was) { scene.layer(id) is some(now) and now.is_like(was) }
@@ -47,14 +50,62 @@ pub fn reparent(edit scene: Scene, id: Id, place: Place, playhead: Frame) {
   var changed = scene
   changed.relocate(id, place)
   (from, to) = parents_apart(scene, scene.parent(id), place.parent, playhead)
+  prove if is_plain_change(scene, id, place.parent, playhead)
+      and carried(layer, from, to) returns _ {
+    is_carried_in_place(layer, from, to, playhead)
+  } by {
+    carrying_keeps_place(layer, from, to, playhead)
+  }
+
   if from.is_collapsed() or to.is_collapsed() { fail collapsed }
   converted = carried(layer, from, to) else fail too_far
   changed.change_layer(id, it => it = converted)
 
+  prove changed.layer(id) is some(now) and identical(now, Layer { ..converted, depth: now.depth })
+  proof pose_under_new_parent(scene, changed, id, converted, playhead)
+
   // Only rounding at an enormous scale should fail this.
   branch = scene.branch(id) else fail gone
+  prove if is_plain_change(scene, id, place.parent, playhead) {
+    layer.area(scene.nested_pose(id, playhead))
+      .is_near(converted.area(changed.nested_pose(id, playhead)), 0.001)
+  }
+
+  prove if is_plain_change(scene, id, place.parent, playhead) {
+    every it in branch { it.id == id }
+  }
+
   if not branch.all(it => is_in_place(scene, changed, it.id, playhead)) { fail too_far }
   scene = changed
+}
+
+// The changes that are proved to be accepted. The layer holds no others and isn't partway through a
+// move, no layer holds both of its parents, and every number is of a usual size.
+spec fn is_plain_change(scene: Scene, id: Id, parent: Id?, playhead: Frame) -> Bool {
+  scene.can_nest(id, parent)
+    and (every inner: Id { inner == id or not scene.holds(id, inner) })
+    and are_unrelated(scene, scene.parent(id), parent)
+    and is_usual_pose(scene.nested_pose(scene.parent(id), playhead))
+    and is_usual_pose(scene.nested_pose(parent, playhead))
+    and scene.layer(id) is some(layer)
+    and is_usual_layer(layer, playhead)
+}
+
+spec fn are_unrelated(scene: Scene, a: Id?, b: Id?) -> Bool {
+  every layer in scene.layers { not (scene.holds(layer.id, a) and scene.holds(layer.id, b)) }
+}
+
+spec fn is_usual_pose(pose: Pose) -> Bool {
+  pose.x.abs() <= 2000.0
+    and pose.y.abs() <= 2000.0
+    and 0.1 <= pose.scale <= 10.0
+    and pose.opacity <= 1.0
+}
+
+spec fn is_usual_layer(layer: Layer, playhead: Frame) -> Bool {
+  every property: Property {
+    layer.track(property).is_within(2000.0) and layer.track(property).is_settled(playhead)
+  }
 }
 
 spec fn differ_only_in(before: Scene, after: Scene, id: Id) -> Bool {
@@ -63,14 +114,6 @@ spec fn differ_only_in(before: Scene, after: Scene, id: Id) -> Bool {
       after.shares(before, other) and after.parent(other) == before.parent(other)
     }
   }
-}
-
-proof fn outsiders_stay(before: Scene, after: Scene, id: Id, other: Id, frame: Frame) {
-  require differ_only_in(before, after, id), before.has(other), not before.holds(id, other)
-  decreases before.position(other) else 0
-  claim identical(after.nested_pose(other, frame), before.nested_pose(other, frame))
-
-  if before.parent(other) is some(parent) { outsiders_stay(before, after, id, parent, frame) }
 }
 
 // Whether a layer covers the same part of the stage in two scenes, to a thousandth of a pixel.
@@ -127,7 +170,24 @@ pub fn ungroup(edit scene: Scene, id: Id, playhead: Frame) {
 // The poses of two parents inside the innermost layer that holds them both. What's further out
 // affects them alike, so it doesn't matter even if it's invisible at the playhead.
 fn parents_apart(scene: Scene, from: Id?, to: Id?, playhead: Frame) -> (Pose, Pose) {
+  claim if are_unrelated(scene, from, to) and (if to is some(id) { scene.has(id) }) {
+    identical(result, (scene.nested_pose(from, playhead), scene.nested_pose(to, playhead)))
+  }
+
   (leaving, joining) = (scene.lineage(from), scene.lineage(to))
+  prove if are_unrelated(scene, from, to) and (if to is some(id) { scene.has(id) }) {
+    identical(leaving.filter(id => not joining.has(id)), leaving)
+      and identical(joining.filter(id => not leaving.has(id)), joining)
+  } by {
+    prove every i, id in joining { scene.has(id) } by {
+      prove i == joining.size - 1 or scene.parent(joining[i + 1]) == id
+    }
+
+    prove every id in joining { not leaving.has(id) }
+    filter_all(leaving, id => not joining.has(id))
+    filter_all(joining, id => not leaving.has(id))
+  }
+
   (
     scene.pose_through(leaving.filter(id => not joining.has(id)), playhead),
     scene.pose_through(joining.filter(id => not leaving.has(id)), playhead),
@@ -135,6 +195,8 @@ fn parents_apart(scene: Scene, from: Id?, to: Id?, playhead: Frame) -> (Pose, Po
 }
 
 fn carried(layer: Layer, from: Pose, to: Pose) -> Layer? {
+  claim if result is some(moved) { moved.is_like(layer) }
+
   ratio = from.scale / to.scale
   origin = to.inward(Point { x: from.x, y: from.y })
   Layer {

@@ -296,6 +296,10 @@ fn Scene.end_of(self, at: Size) -> Size {
 
 // A layer, and then all that's in it.
 pub fn Scene.branch(self, id: Id) -> List<Layer>? {
+  claim if result is some(layers) {
+    every layer in layers { @holds(id, layer.id) }
+  }
+
   at = try @position(id)
   @layers[at..@end_of(at)]
 }

@@ -170,6 +170,21 @@ pub fn Track.shifted(self, frames: [Frame], by: Shift) -> Track? {
   with_keys(@still, keys)
 }
 
+// Whether this frame isn't partway between two keyframes.
+pub spec fn Track.is_settled(self, frame: Frame) -> Bool {
+  @has_key(frame) or @passed_by(frame) == 0 or @passed_by(frame) == @keys.size
+}
+
+// Whether none of the values that it stores is further from 0 than this.
+pub spec fn Track.is_within(self, limit: F64) -> Bool {
+  @still.abs() <= limit and every key in @keys {
+    key.value.abs() <= limit
+      and if key.easing is :part(part) {
+        part.whole.from.abs() <= limit and part.whole.to.abs() <= limit
+      }
+  }
+}
+
 pub spec fn Track.can_convert(self, conversion: Conversion) -> Bool {
   conversion.apply(@still) is not none
     and every key in @keys { key.converted(conversion) is not none }
