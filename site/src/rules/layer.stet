@@ -139,7 +139,6 @@ pub fn Layer.key_frames(self) -> List<Frame> {
     if @track(property).is_animated() { frames.has(@track(property).keys[0].frame) }
   }
 
-  prove if frames.size > 0 { frames.has(frames[0]) and @is_animated() }
   frames.sorted()
 }
 

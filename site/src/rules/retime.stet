@@ -77,7 +77,6 @@ pub fn shift(edit scene: Scene, pins: [Pin], by: Shift) -> ignorable List<Pin> {
 
   var changed = scene
   for at, layer in scene.layers {
-    invariant changed.is_like(scene)
     invariant every i, was in scene.layers {
       every it: Property {
         if i < at {

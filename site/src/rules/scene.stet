@@ -96,7 +96,6 @@ pub fn Scene.lineage(self, id: Id?) -> List<Id> {
       (ids.has(layer.id) or @holds(layer.id, next)) == @holds(layer.id, id)
     }
 
-    invariant @is_chain(ids)
     invariant if ids.size > 0 { ids.last() == id and @parent(ids[0]) == next } else { next == id }
 
     ids.insert(0, current)

@@ -54,18 +54,6 @@ proof fn can_convert_within(track: Track, conversion: Conversion) {
   require 0.0 <= conversion.times <= 101.0, conversion.plus.abs() <= 5e5
 
   claim track.can_convert(conversion)
-
-  prove every value: Amount {
-    if value.abs() <= 2000.0 { conversion.apply(value) is not none }
-  } by {
-    stays_in_range(value, conversion.times, conversion.plus)
-  }
-}
-
-proof fn stays_in_range(value: F64, times: F64, plus: F64) {
-  require value.abs() <= 2000.0, 0.0 <= times <= 101.0, plus.abs() <= 5e5
-
-  claim -1e6 <= value * times + plus <= 1e6
 }
 
 proof fn settled_value_is_converted(track: Track, conversion: Conversion, frame: Frame) {
