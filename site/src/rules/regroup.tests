@@ -178,6 +178,13 @@ test "it's the parents' scales together that have to reach 1%" {
   expect reparent(edit scene, chip, Place { parent: inner }, 0) succeeds
 }
 
+test "a change is refused if a value would be too large to keep" {
+  var scene = Scene()
+  speck = scene.add(Layer { ..box("speck", x: -10000.0), scale: Track(1.5) })
+  chip = scene.add(box("chip", x: 10000.0))
+  expect reparent(edit scene, chip, Place { parent: speck }, 0) fails too_far
+}
+
 test "opacity is matched where that's possible" {
   (own, expected) = each((40.0, 80.0), (60.0, 60.0))
   var scene = Scene()
