@@ -1,5 +1,5 @@
 import test_tabs { css, open_tab }
-import ./helpers { drawn, enter, go_to, is_inside, keyframes, select, transform_of }
+import ./helpers { drawn, enter, go_to, is_inside, keyframes, select, sweep, transform_of }
 
 with test_tabs
 
@@ -62,4 +62,12 @@ test "a parent can be chosen from a list, which leaves out what's in the layer" 
   expect is_inside(tab, "Send button", "People")
     and (tab.value("X"), tab.value("Y")) == ("0", "228")
   expect tab.is_visible("Send button has a new parent, and looks the same on every frame.")
+}
+
+test "a card that leaves the app by the Parent field stays behind the backdrop" {
+  tab = open_tab("/")
+  go_to(tab, 0)
+  sweep(tab, css("#stage"), (700.0, 400.0), (700.0, 400.0))
+  tab.type("Parent", "The stage")
+  expect tab.count(css("[data-layer='App'] ~ [data-layer='Card 6'] ~ [data-layer='Backdrop']")) == 1
 }
