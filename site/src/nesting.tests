@@ -1,5 +1,8 @@
+import json
 import test_tabs { BoundingBox, css, open_tab }
 import ./helpers { drawn, go_to, in_tree, is_inside, select, selected, transform_of }
+import ./rules/layer { Id, Layer }
+import ./rules/scene { Place, Scene, box }
 
 with test_tabs
 
@@ -66,4 +69,51 @@ test "the tree's arrow keys don't move the playhead too, but Space plays after a
   select(tab, "Row 2")
   tab.press("space")
   expect tab.is_visible("Pause")
+}
+
+// The boxes and labels, from the back to the front.
+fn painted(scene: Scene) -> List<Id> {
+  scene.layers.filter(layer => layer.kind != :group).map(layer => layer.id)
+}
+
+// How the scene would be painted with the layer at each place in this parent, from the back.
+fn possible_orders(scene: Scene, id: Id, parent: Id?) -> List<List<Id>> {
+  places = scene.children(parent).map(child => Place { parent, before: child.id })
+  (places + [Place { parent }]).map(place => {
+    var moved = copy scene
+    moved.relocate(id, place)
+    painted(moved)
+  })
+}
+
+test "the Parent field keeps a layer over what it covered, and brings it no further forward" {
+  set_time_limit(240s)
+  var scene = Scene()
+  scene.add(box("back"))
+  pair = scene.add(Layer { ..box("pair"), kind: :group })
+  panel = scene.add(box("panel"))
+  for (name, parent) in [("a", pair), ("b", pair), ("c", panel), ("d", panel)] {
+    scene.add(box(name), Place { parent })
+  }
+
+  scene.add(box("front"))
+  tab = open_tab("/")
+  tab.store(:local, "scene", json.encode(scene))
+  tab.press_in(css("[role=tree]"), "*")
+  for layer in scene.layers.filter(it => it.kind == :box) {
+    select(tab, layer.name)
+    covered = painted(scene)[..try painted(scene).find(layer.id)]
+    for (label, parent) in [("The stage", none), ("pair", some(pair)), ("panel", some(panel))] {
+      if parent == layer.id or parent == scene.parent(layer.id) { continue }
+      orders = possible_orders(scene, layer.id, parent)
+      wanted = orders.first_where(order => {
+        covered.all(id => order[..order.find(layer.id) else 0].has(id))
+      })
+
+      tab.type("Parent", label)
+      saved = json.decode<Scene>(try tab.stored(:local, "scene"))
+      expect painted(saved) == (wanted else try orders.last())
+      tab.click("Undo")
+    }
+  }
 }
