@@ -61,7 +61,9 @@ test "a parent can be chosen from a list, which leaves out what's in the layer" 
   tab.type("Parent", "People, in Dialog")
   expect is_inside(tab, "Send button", "People")
     and (tab.value("X"), tab.value("Y")) == ("0", "228")
-  expect tab.is_visible("Send button has a new parent, and looks the same on every frame.")
+  expect tab.is_visible(
+    "Send button has a new parent, and keeps its place and opacity on every frame."
+  )
 }
 
 test "a card that leaves the app by the Parent field stays behind the backdrop" {

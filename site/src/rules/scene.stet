@@ -136,6 +136,15 @@ pub fn Scene.place(self, id: Id) -> Place {
   Place { parent, before: siblings.get((siblings.find(id) else siblings.size) + 1) }
 }
 
+// The hindmost place in a parent at which a layer is still in front of all that it was in front of,
+// or else the foremost. A group paints nothing, so it doesn't count.
+pub fn Scene.nearest_place(self, id: Id, parent: Id?) -> Place {
+  at = @position(id) else return Place { parent }
+  behind = @layers[..at].find_last_where(layer => layer.kind != :group)
+  in_front = if behind is some(last) { @layers[last + 1..] } else { @layers[..] }
+  Place { parent, before: in_front.first_where(it => it.id != id and @parent(it.id) == parent)?.id }
+}
+
 // A layer's pose on the stage is its own, inside its parent's.
 pub spec fn Scene.nested_pose(self, id: Id?, frame: Frame) -> Pose {
   decreases if id is some(own) and @position(own) is some(at) { at + 1 } else { 0 }

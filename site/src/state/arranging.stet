@@ -19,7 +19,7 @@ pub fn move(id: Id, place: Place) {
 
   name = before.layer(id)?.name else return
   if regroup.looks_the_same(before, document.scene, id) {
-    toasts.show("{name} has a new parent, and looks the same on every frame.")
+    toasts.show("{name} has a new parent, and keeps its place and opacity on every frame.")
   } else {
     toasts.show(
       "{name} stays in place at the playhead, and now moves and fades with its new parent."

@@ -1,6 +1,5 @@
 // The panel that edits the selected layer.
 import ../rules/layer { Id, Layer, Property }
-import ../rules/scene { Place }
 import ../state/arranging
 import ../state/document
 import ../state/keyframing
@@ -43,7 +42,7 @@ view ParentField(id: Id) {
 
   <label>
     "Parent"
-    <select value={@parent} on.change={arranging.move(id, Place { parent: value })}>
+    <select value={@parent} on.change={arranging.move(id, document.scene.nearest_place(id, value))}>
       <option value="">"The stage"</option>
       for choice in @choices {
         <option value={choice.id}>{document.scene.describe(choice)}</option>
