@@ -1,16 +1,67 @@
-import test_tabs { css, open_blank_tab }
-import ./helpers { go_to, keyframes }
+import test_tabs { BrowserTab, css, open_blank_tab }
+import ./helpers { go_to, in_tree, keyframes }
 
 with test_tabs
 
-test "a typed value stays on its own frame when a finger moves the playhead" {
-  tab = open_blank_tab()
+fn open_tablet(name: Str) -> BrowserTab {
+  tab = open_blank_tab(browser: name)
   tab.add_touch_screen()
   tab.visit("/")
+  tab
+}
+
+test "a typed value stays on its own frame when a finger moves the playhead" {
+  tab = open_tablet("tablet")
   go_to(tab, 0)
   tab.type("Y", "99")
   tab.tap(css(".ruler"))
   expect (tab.value("Frame"), tab.value("Y")) == ("30", "56")
   go_to(tab, 0)
   expect tab.value("Y") == "99" and keyframes(tab, "Dialog Y") == [0, 30]
+}
+
+type Exit = tap(Text) | click(Text) | tap_backdrop | press(Text) | narrow_window | reload
+
+// Types a value and leaves its field. Returns the scene that's saved, and the playhead's frame.
+fn outcome(exit: Exit, presses_enter: Bool) -> (Text?, Text) {
+  tab = open_tablet("{presses_enter}")
+  tab.type("Y", "99")
+  if presses_enter { tab.press("enter") }
+  match exit {
+    :tap(target) => tab.tap(target)
+    :click(target) => tab.click(target)
+    :tap_backdrop => {
+      tab.finger_down(css("#stage"), 50.0, 130.0)
+      tab.finger_up()
+    }
+    :press(keys) => tab.press(keys)
+    :narrow_window => tab.resize(700, 800)
+    :reload => tab.reload()
+  }
+
+  (tab.stored(:local, "scene"), tab.value("Frame"))
+}
+
+test "leaving a field in any way but Escape is the same as pressing Enter first" {
+  set_time_limit(480s)
+  exit = each<Exit>(
+    :tap(css(".ruler")),
+    :tap("Dialog Y keyframe on frame 30"),
+    :tap(in_tree("Title")),
+    :click("Dialog Y keyframe on frame 30"),
+    :tap_backdrop,
+    :press("ctrl+d"),
+    :press("ctrl+g"),
+    :narrow_window,
+    :reload,
+  )
+
+  expect outcome(exit, false) == outcome(exit, true)
+}
+
+test "Escape drops an entry" {
+  tab = open_tablet("tablet")
+  tab.type("Y", "99")
+  tab.press("escape")
+  expect tab.is_disabled("Undo")
 }
