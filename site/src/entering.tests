@@ -1,5 +1,5 @@
 import test_tabs { BrowserTab, css, open_blank_tab }
-import ./helpers { go_to, in_tree, keyframes }
+import ./helpers { go_to, in_tree, keyframes, lane, point_at_frame }
 
 with test_tabs
 
@@ -20,7 +20,13 @@ test "a typed value stays on its own frame when a finger moves the playhead" {
   expect tab.value("Y") == "99" and keyframes(tab, "Dialog Y") == [0, 30]
 }
 
-type Exit = tap(Text) | click(Text) | tap_backdrop | press(Text) | narrow_window | reload
+type Exit =
+  | tap(Text)
+  | touch(Text, F64, F64)
+  | click_keyframe
+  | press(Text)
+  | narrow_window
+  | reload
 
 // Types a value and leaves its field. Returns the scene that's saved, and the playhead's frame.
 fn outcome(exit: Exit, presses_enter: Bool) -> (Text?, Text) {
@@ -29,10 +35,14 @@ fn outcome(exit: Exit, presses_enter: Bool) -> (Text?, Text) {
   if presses_enter { tab.press("enter") }
   match exit {
     :tap(target) => tab.tap(target)
-    :click(target) => tab.click(target)
-    :tap_backdrop => {
-      tab.finger_down(css("#stage"), 50.0, 130.0)
+    :touch(target, x, y) => {
+      tab.finger_down(target, x, y)
       tab.finger_up()
+    }
+    :click_keyframe => {
+      point_at_frame(tab, lane("Dialog Y"), 30)
+      tab.pointer_down()
+      tab.pointer_up()
     }
     :press(keys) => tab.press(keys)
     :narrow_window => tab.resize(700, 800)
@@ -46,10 +56,10 @@ test "leaving a field in any way but Escape is the same as pressing Enter first"
   set_time_limit(480s)
   exit = each<Exit>(
     :tap(css(".ruler")),
-    :tap("Dialog Y keyframe on frame 30"),
     :tap(in_tree("Title")),
-    :click("Dialog Y keyframe on frame 30"),
-    :tap_backdrop,
+    :touch("Dialog Y keyframe on frame 30", 8.0, 8.0),
+    :touch(css("#stage"), 50.0, 130.0),
+    :click_keyframe,
     :press("ctrl+d"),
     :press("ctrl+g"),
     :narrow_window,

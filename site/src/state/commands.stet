@@ -2,6 +2,7 @@
 import widgets/shortcuts { Keys }
 import ./arranging
 import ./document
+import ./entries
 import ./keyframing
 import ./playback
 import ./pointing
@@ -125,5 +126,13 @@ pub fn press(event: KeyEvent) {
 
   // Holding Delete on some keyframes mustn't go on to delete their layer.
   if key.key == "Delete" and key.repeat { return }
-  if @listener.press(key, @available) is some(command) { run(command) }
+  command = @listener.press(key, @available) else return
+  if key.in_text_field and command != :cancel { run_after_entry(command) } else { run(command) }
+}
+
+action run_after_entry(command: Command) {
+  queue if running
+
+  await entries.finish()
+  run(command)
 }

@@ -10,6 +10,9 @@ import ../state/retiming
 import ../state/selection
 import ./timeline { frame_under, percent }
 
+// Half the width of a keyframe's button, in pixels.
+const key_reach = 8.0
+
 pub view LaneRow(lane: Lane) {
   <div
     id="lane-{lane.layer.id}-{lane.property?.name else "all"}"
@@ -34,7 +37,7 @@ view Keyframes(lane: Lane) {
   <div
     class="track"
     data-lane={lane.name()}
-    on.pointerdown={if event.target_is_self { retiming.press(lane, :nothing, event) }}
+    on.pointerdown={retiming.press(lane, target_at(lane, event), event)}
     on.pointermove={retiming.drag(event, frame_under(event))}
     on.pointerup={release(event)}
     on.pointercancel={retiming.cancel()}
@@ -44,7 +47,6 @@ view Keyframes(lane: Lane) {
         class="bar"
         style.left="{percent(start)}%"
         style.width="{percent(end - start)}%"
-        on.pointerdown={retiming.press(lane, :bar(start, end), event)}
       ></div>
     }
     if lane.property is some(property) {
@@ -56,6 +58,19 @@ view Keyframes(lane: Lane) {
   </div>
 }
 
+// This goes by position, and not by the element that was pressed. A press can end an entry that adds
+// a keyframe, and then that element stands for another one.
+fn target_at(lane: Lane, event: PointerEvent) -> retiming.Target {
+  frame_width = max(event.width, 1.0) / F64(document.length)
+  pointed = event.x / frame_width
+  if lane.frames().min_by(frame => (F64(frame) - pointed).abs()) is some(nearest) {
+    if (F64(nearest) - pointed).abs() * frame_width <= key_reach { return :keyframe(nearest) }
+  }
+
+  (start, end) = lane.bars().first_where(bar => F64(bar.0) < pointed < F64(bar.1)) else return :nothing
+  :bar(start, end)
+}
+
 view Diamond(lane: Lane, frame: Frame) {
   live pins = lane.pins(frame, frame)
 
@@ -64,7 +79,6 @@ view Diamond(lane: Lane, frame: Frame) {
     aria-label="{lane.name()} keyframe on frame {frame}"
     aria-pressed={selection.has_all(@pins)}
     style.left="{percent(frame)}%"
-    on.pointerdown={retiming.press(lane, :keyframe(frame), event)}
     // The lane deals with a pointer's clicks, which leaves those from the keyboard.
     on.click={if event.click_count == 0 { retiming.choose(@pins, frame) }}
   ></button>

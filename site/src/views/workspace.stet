@@ -1,6 +1,7 @@
 // Arranges the panels.
 import extra/panes { Pane, Panes }
 import widgets/tabs
+import ../state/entries
 import ./dock { Dock }
 import ./inspector { Inspector }
 import ./layer_tree { LayerTree }
@@ -30,6 +31,7 @@ pub view Workspace() {
   task follow_window {
     loop {
       await Window.wait_for(["resize"])
+      if @has_room != Window.matches_media(roomy) { await entries.finish() }
       @has_room = Window.matches_media(roomy)
     }
   }
