@@ -105,6 +105,13 @@ test "each item plays the model's move on every frame, however that was split or
   }
 }
 
+test "a move that dims the model dims the opaque items too" {
+  var scene = list()
+  scene.change_layer(2, row => row.opacity = track_of([(8, 100.0), (16, 50.0)]))
+  Stagger { model: 2, gap: 4 }.apply(edit scene)
+  expect pinned(scene.layers[3].opacity) == [(16, 100.0), (24, 50.0)]
+}
+
 test "items that are leaving start where they were" {
   var scene = list()
   Stagger { model: 2, gap: 4, rest: :leaving }.apply(edit scene)
