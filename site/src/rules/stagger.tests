@@ -1,6 +1,6 @@
 import ./curve { Curve, Preset }
 import ./scene { Place, box }
-import ./sketches { Pick, Reworks, Sketch, reworked, scene_of }
+import ./sketches { Early, Pick, Reworks, Sketch, reworked, scene_of }
 import ./track { pinned, track_of }
 
 // The list's id is 1, and its rows' are 2 to 5. The first row rises into place and fades in.
@@ -110,6 +110,35 @@ test "a move that dims the model dims the opaque items too" {
   scene.change_layer(2, row => row.opacity = track_of([(8, 100.0), (16, 50.0)]))
   Stagger { model: 2, gap: 4 }.apply(edit scene)
   expect pinned(scene.layers[3].opacity) == [(16, 100.0), (24, 50.0)]
+}
+
+type Percent = Int where 1 <= it <= 100
+
+test "an item shows all of a fade, and rests as near its own opacity as that allows" (
+  stops: [Percent; 3],
+  own: Percent,
+  curve: Curve,
+  cuts: [Early; 2],
+  rest: Rest,
+) {
+  frames: [Frame; 3] = [0, 20, 40]
+  var fade = track_of(List.filled_by(3, i => (frames[i], F64(stops[i]))), curve: curve)
+  for cut in cuts { fade.add_key(cut) }
+  var scene = Scene()
+  model = scene.add(Layer { ..box("model"), opacity: fade })
+  scene.add(Layer { ..box("item"), opacity: Track(F64(own)) })
+  Stagger { model, gap: 0, rest }.apply(edit scene)
+
+  item = scene.layers[1]
+  shown = frames.map(frame => item.shown_at(:opacity, frame))
+  expect every i in 1..3 {
+    (shown[i] / shown[0]).is_near(F64(stops[i]) / F64(stops[0]), 1e-6)
+  }
+
+  resting = item.shown_at(:opacity, rest.frame)
+  expect resting.is_near(F64(own), 1e-6)
+    or (resting < F64(own) and shown.any(value => value.is_near(100.0, 1e-6)))
+  expect scene.layers[0].opacity == fade
 }
 
 test "items that are leaving start where they were" {
