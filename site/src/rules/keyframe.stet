@@ -69,10 +69,8 @@ pub fn Keyframe.converted(self, conversion: Conversion) -> Keyframe? {
 
 // Returns the easing for two moves that become one, which undoes a split if they came from one.
 pub fn Easing.joined(self, next: Easing) -> Easing {
-  if self is :part(first) and next is :part(second) {
-    if first.whole == second.whole and first.end == second.start {
-      return :part(Part { ..first, end: second.end })
-    }
+  if self is :part(first) and next is :part(second) and first.leads_to(second) {
+    return :part(Part { ..first, end: second.end })
   }
 
   self

@@ -40,6 +40,9 @@ pub Part is Json
 
 pub fn Part.value_after(self, frames: Frame) -> Amount { @whole.value_after(@start + frames) }
 
+// Whether the next part carries on the same move.
+pub fn Part.leads_to(self, next: Part) -> Bool { @whole == next.whole and @end == next.start }
+
 // A part of a hold has no shape of its own to keep, so it has the whole's curve too.
 pub fn Part.has_whole_curve(self) -> Bool {
   (@start == 0 and @end == @whole.frames) or @whole.from == @whole.to

@@ -1,6 +1,7 @@
 // Spreading one layer's move across the list that it's in.
 import ./layer { Id, Layer, Property }
 import ./move { Amount, Conversion, Frame, Shift, last_frame }
+import ./numbers { within }
 import ./scene { Refusal, Scene, gone, stage_height }
 import ./track { Track }
 
@@ -166,7 +167,13 @@ fn Stagger.track_for(self, cue: Cue, model: Layer, property: Property) -> Track?
 fn Stagger.conversion(self, item: Layer, model: Layer, property: Property) -> Conversion {
   from = model.track(property).value_at(@rest.frame)
   to = item.track(property).value_at(@rest.frame)
-  conversion_between(from, to, property)
+  wanted = conversion_between(from, to, property)
+  if property != :opacity { return wanted }
+
+  // Past 100% a fade can't be seen, so the item rests fainter than it did rather than lose that
+  // part.
+  most = 100.0 / within(model.opacity.highest_stop(), 1.0, 100.0)
+  Conversion { times: min(wanted.times, most) }
 }
 
 // A position moves by the same distance as the model's, and a scale or opacity by the same ratio.

@@ -96,7 +96,8 @@ test "each item plays the model's move on every frame, however that was split or
         if property is :x | :y {
           wanted += to - from
         } else if from >= 1.0 and to >= 1.0 {
-          wanted *= to / from
+          room = max(1.0, 100.0 / source.highest_stop())
+          wanted *= if property == :opacity { min(to / from, room) } else { to / from }
         }
 
         expect played.value_at(frame + delay).is_near(wanted, 1e-6)

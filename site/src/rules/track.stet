@@ -55,6 +55,19 @@ pub fn Track.value_at(self, frame: Frame) -> Amount {
   key.part_until(next).value_after(frame - key.frame)
 }
 
+// The highest value at which a move starts or stops. A keyframe that only splits a move doesn't
+// count, since it may be partway through an overshoot.
+pub fn Track.highest_stop(self) -> Amount {
+  var stops = List<Amount>()
+  for at, key in @keys {
+    is_split = 0 < at < @keys.size - 1
+      and @keys[at - 1].part_until(key).leads_to(key.part_until(@keys[at + 1]))
+    if not is_split { stops.push(key.value) }
+  }
+
+  stops.max() else @still
+}
+
 // Pins the value that the track has on this frame.
 pub fn Track.add_key(edit self, frame: Frame) {
   claim any key in @keys { key.frame == frame }
