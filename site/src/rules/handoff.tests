@@ -1,6 +1,6 @@
 import ./examples { Example }
 import ./move { last_frame }
-import ./scene { box }
+import ./scene { Place, box }
 import ./sketches { Early, Reworks, Sketch, reworked, scene_of }
 import ./track { track_of }
 
@@ -22,6 +22,18 @@ test "the table lists each move by when it begins, and no holds" {
   ]
   expect as_spreadsheet(rows(opening())).lines()[1]
     == "My | card\tOpacity\t0%\t100%\t17\t16\tlinear"
+}
+
+pub fn sliding(name: Str) -> Layer { Layer { ..box(name), x: track_of([(0, 0.0), (6, 10.0)]) } }
+
+test "layers that share a name are told apart by their parents, or else by number" {
+  var scene = Scene()
+  row = scene.add(box("Row 1"))
+  scene.add(sliding("Avatar"), Place { parent: row })
+  _ = scene.duplicate(row)
+  for name in ["Dot", "Dot", "Dot 2"] { scene.add(sliding(name)) }
+  expect rows(scene).map(it => it.layer)
+    == ["Avatar, in Row 1", "Avatar, in Row 2", "Dot (no. 1)", "Dot (no. 2)", "Dot 2"]
 }
 
 // Plays the steps as a browser would, from the numbers as they're written.
