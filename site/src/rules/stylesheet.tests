@@ -1,5 +1,6 @@
-import ./handoff { opening }
-import ./scene { box }
+import ./handoff { opening, rows, sliding }
+import ./scene { Place, box }
+import ./sketches { Pick }
 import ./track { track_of }
 
 test "each animated property is one animation, with its holds" {
@@ -32,6 +33,31 @@ test "moves across and down are added together" {
   slide = track_of([(0, 0.0), (6, 10.0)])
   scene.add(Layer { ..box("card"), x: slide, y: slide, scale: slide })
   expect write(scene).contains("animation-composition: add, add, replace;")
+}
+
+const clashing_names: List<Text> = ["Row", "row", "Row 2", "Row, in Row", "Row (no. 1)", "行", "列"]
+
+type Clashing = Int where 0 <= it <= 6
+
+test "each moving layer has a name of its own, in the table and above its CSS" (
+  layers: [(Clashing, Pick); 5],
+) {
+  var scene = Scene()
+  for i, (name, inside) in layers {
+    var layer = sliding(clashing_names[name])
+    layer.x = try layer.x.shifted(layer.x.frames(), 6 * i)
+    scene.add(layer, Place { parent: if inside <= i { inside } else { none } })
+  }
+
+  (table, lines) = (rows(scene), write(scene).lines().map(line => "{line}"))
+  expect Set.of(table.map(row => row.layer)).size == 5
+  expect Set.of(lines.filter(line => line.starts_with("."))).size == 5
+  for i, row in table {
+    expect row.layer.starts_with(clashing_names[layers[i].0])
+    at = try lines.find("/* {row.layer} */")
+    expect lines[at + 3].ends_with("100ms {row.delay}ms both;")
+    expect (lines[at + 1] == ".row-2 \{") == (row.layer == "Row 2")
+  }
 }
 
 test class_name {
