@@ -61,13 +61,42 @@ pub data Row {
 
 pub Row is fields.Fields
 
+// What the handoff calls each of the scene's layers. Those that share a name are told apart by
+// their parents, or else by number.
+pub fn titles(scene: Scene) -> List<Text> {
+  claim result.size == scene.layers.size
+  claim every later in 0..result.size {
+    every earlier in 0..later { result[earlier] != result[later] }
+  }
+
+  names = scene.layers.map(layer => {
+    is_shared = scene.layers.count(other => other.name == layer.name) > 1
+    if is_shared { scene.describe(layer) } else { layer.name }
+  })
+
+  var found = List<Text>()
+  for name in names {
+    var title = if names.count(other => other == name) > 1 { "{name} (no. 1)" } else { name }
+    var number = 1
+    while found.has(title) {
+      number += 1
+      title = "{name} (no. {number})"
+    }
+
+    found.push(title)
+  }
+
+  found
+}
+
 // Every move in the scene, in the order in which they begin.
 pub fn rows(scene: Scene) -> List<Row> {
   var found = List<Row>()
-  for layer in scene.layers {
+  for at, title in titles(scene) {
+    layer = scene.layers[at]
     for property in Property.all {
       found.append(
-        steps(layer.track(property), property).map(step => row_of(layer, property, step))
+        steps(layer.track(property), property).map(step => row_of(layer.id, title, property, step))
       )
     }
   }
@@ -75,10 +104,10 @@ pub fn rows(scene: Scene) -> List<Row> {
   found.sorted_by(row => row.delay)
 }
 
-fn row_of(layer: Layer, property: Property, step: Step) -> Row {
+fn row_of(layer: Id, title: Str, property: Property, step: Step) -> Row {
   Row {
-    id: "{layer.id} {property.name} {step.start}",
-    layer: layer.name,
+    id: "{layer} {property.name} {step.start}",
+    layer: title,
     property: property.label,
     from: "{short(step.from)}{property.unit}",
     to: "{short(step.to)}{property.unit}",

@@ -134,7 +134,7 @@ fn play(moves: [Copied], frame: F64) -> F64? {
   if row.property == "Opacity" { value.clamp(0.0, 100.0) } else { value }
 }
 
-// The scene's animated layers need different names.
+// The scene's layers need different names.
 fn expect_table_retraces(scene: Scene) {
   table = rows(scene)
   lines: List<List<Text>> = as_markdown(table)

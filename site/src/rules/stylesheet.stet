@@ -1,5 +1,5 @@
 // The same steps as the handoff table has, written as CSS animations.
-import ./handoff { Step, steps }
+import ./handoff { Step, steps, titles }
 import ./layer { Layer, Property }
 import ./move { Frame, milliseconds }
 import ./numbers { short }
@@ -13,11 +13,13 @@ data Animation { name: Text, property: Property, steps: List<Step> } where steps
 
 pub fn write(scene: Scene) -> Text {
   var blocks: List<Text> = [preface], taken = List<Text>()
-  for layer in scene.layers {
-    name = class_name(layer.name, taken)
-    animations = animations_of(layer, name)
+  for at, title in titles(scene) {
+    name = class_name(title, taken)
+    animations = animations_of(scene.layers[at], name)
     if animations.is_empty() { continue }
-    blocks.push(class_rule(name, animations))
+
+    // A class keeps only a title's ASCII letters and digits, which may not say whose it is.
+    blocks.push("/* {title.replace("*/", "* /")} */\n{class_rule(name, animations)}")
     blocks.append(animations.map(animation => animation.keyframes()))
     taken.push(name)
   }
@@ -34,10 +36,12 @@ fn class_name(layer_name: Str, taken: [Text]) -> Text {
   var words: List<Text> = spaced.words().list().map(word => word)
   if words.first()?.bytes.first() is not some('a'..='z') { words.insert(0, "layer") }
   stem = words.join("-")
+
+  // No stem has two hyphens together, so this can't take the class of a layer such as "Row 2".
   var name = stem, number = 1
   while taken.has(name) {
     number += 1
-    name = "{stem}-{number}"
+    name = "{stem}--{number}"
   }
 
   name

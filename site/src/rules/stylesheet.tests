@@ -8,6 +8,7 @@ test "each animated property is one animation, with its holds" {
     == preface
       + "\n\n"
       + [
+        `/* My | card */`,
         `.my-card {`,
         `  animation:`,
         `    my-card-y 550ms 50ms both,`,
@@ -60,9 +61,15 @@ test "each moving layer has a name of its own, in the table and above its CSS" (
   }
 }
 
+test "a name can't end its comment" {
+  var scene = Scene()
+  scene.add(sliding("a **/ b"))
+  expect write(scene).contains("/* a ** / b */\n.a-b \{")
+}
+
 test class_name {
-  "Row 1", []             => "row-1"
-  "Row", ["row", "row-2"] => "row-3"
-  "2nd } body", []        => "layer-2nd-body"
-  "行", []                => "layer"
+  "Row 1", []              => "row-1"
+  "Row", ["row", "row--2"] => "row--3"
+  "2nd } body", []         => "layer-2nd-body"
+  "行", []                 => "layer"
 }
