@@ -36,6 +36,12 @@ test "layers that share a name are told apart by their parents, or else by numbe
     == ["Avatar, in Row 1", "Avatar, in Row 2", "Dot (no. 1)", "Dot (no. 2)", "Dot 2"]
 }
 
+test "a name that looks like a tag isn't copied as one" {
+  var scene = Scene()
+  scene.add(sliding("<Dialog>"))
+  expect as_markdown(rows(scene)).lines()[2].starts_with(`| \<Dialog> | X |`)
+}
+
 // Plays the steps as a browser would, from the numbers as they're written.
 fn replayed(written: [Step], frame: Frame) -> F64? {
   step = written.last_where(it => it.start <= frame) else return written.first()?.from
