@@ -42,6 +42,35 @@ test "a name that looks like a tag isn't copied as one" {
   expect as_markdown(rows(scene)).lines()[2].starts_with(`| \<Dialog> | X |`)
 }
 
+// What a cell shows, or none if Markdown could take any of it for a mark.
+fn as_rendered(cell: Str) -> Text? {
+  var shown = "", is_escaped = false
+  for letter in cell.chars {
+    is_mark = letter is '\\' | '|' | '<' | '&' | '[' | '*' | '_' | '~' | '`' | '$'
+    if letter == '\\' and not is_escaped {
+      is_escaped = true
+      continue
+    }
+
+    if is_mark != is_escaped or letter is '\n' | '\r' { return none }
+    shown.push_char(letter)
+    is_escaped = false
+  }
+
+  if is_escaped { none } else { shown }
+}
+
+type Ascii = u8 where it <= 127
+
+test "any name reads the same in Markdown, on one line" (start: Text, end: List<Ascii>) {
+  name = start + end.map(byte => "{Char(byte)}").join("")
+  var scene = Scene()
+  scene.add(sliding(name))
+  row = try as_markdown(rows(scene)).cut_text("--- |\n| ").1
+  cell = try row.strip_suffix(" | X | 0px | 10px | 0 | 100 | linear |")
+  expect as_rendered(cell) == name.replace("\n", " ").replace("\r", " ")
+}
+
 // Plays the steps as a browser would, from the numbers as they're written.
 fn replayed(written: [Step], frame: Frame) -> F64? {
   step = written.last_where(it => it.start <= frame) else return written.first()?.from
