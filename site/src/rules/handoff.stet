@@ -128,7 +128,18 @@ fn Row.cells(self) -> List<Text> {
 
 pub fn as_markdown(table: [Row]) -> Text {
   lines = [headings, headings.map(_ => "---")] + table.map(row => row.cells())
-  lines.map(cells => "| {cells.map(cell => cell.replace("|", `\|`)).join(" | ")} |").join("\n")
+  lines.map(cells => "| {cells.map(cell => escaped(cell)).join(" | ")} |").join("\n")
+}
+
+// Keeps a cell on one line, and stops Markdown from taking any of it for a tag or a mark.
+fn escaped(cell: Str) -> Text {
+  var text = ""
+  for letter in cell.chars {
+    if "\\`*_~[<&$|".contains("{letter}") { text.push('\\') }
+    text.push_char(if letter is '\n' | '\r' { ' ' } else { letter })
+  }
+
+  text
 }
 
 pub fn as_spreadsheet(table: [Row]) -> Text {
