@@ -1,3 +1,4 @@
+import ./regroup
 import ./scene { box, outline }
 import ./track { Track, pinned, track_of }
 
@@ -37,4 +38,13 @@ test "a slide across adds no keyframe to Y" {
   id = scene.add(Layer { ..box("card"), x: track_of([(0, 0.0)]), y: track_of([(0, 0.0)]) })
   slide(edit scene, id, Point { x: 30.0, y: 0.0 }, 8)
   expect pinned(scene.layers[0].x) == [(0, 0.0), (8, 30.0)] and scene.layers[0].y.frames() == [0]
+}
+
+test "a layer that a tiny parent has taken past the fields' limits doesn't jump when it's dragged" {
+  var scene = Scene()
+  speck = scene.add(Layer { ..box("speck"), scale: Track(2.0) })
+  chip = scene.add(box("chip", x: 400.0))
+  regroup.reparent(edit scene, chip, Place { parent: speck }, 0)
+  slide(edit scene, chip, Point { x: -5.0, y: 0.0 }, 0)
+  expect scene.area_at(chip, 0)?.x.round() == 395.0
 }
