@@ -43,11 +43,7 @@ view Keyframes(lane: Lane) {
     on.pointercancel={retiming.cancel()}
   >
     for i, (start, end) in lane.bars() key i {
-      <div
-        class="bar"
-        style.left="{percent(start)}%"
-        style.width="{percent(end - start)}%"
-      ></div>
+      <div class="bar" style.left="{percent(start)}%" style.width="{percent(end - start)}%"></div>
     }
     if lane.property is some(property) {
       <svg viewBox="0 0 {document.length} 100" preserveAspectRatio="none" aria-hidden="true">
@@ -58,8 +54,8 @@ view Keyframes(lane: Lane) {
   </div>
 }
 
-// This goes by position, and not by the element that was pressed. A press can end an entry that adds
-// a keyframe, and then that element stands for another one.
+// This goes by position, and not by the element that was pressed. A press can end an entry that
+// adds a keyframe, and then that element stands for another one.
 fn target_at(lane: Lane, event: PointerEvent) -> retiming.Target {
   frame_width = max(event.width, 1.0) / F64(document.length)
   pointed = event.x / frame_width
@@ -67,7 +63,8 @@ fn target_at(lane: Lane, event: PointerEvent) -> retiming.Target {
     if (F64(nearest) - pointed).abs() * frame_width <= key_reach { return :keyframe(nearest) }
   }
 
-  (start, end) = lane.bars().first_where(bar => F64(bar.0) < pointed < F64(bar.1)) else return :nothing
+  (start, end) =
+    lane.bars().first_where(bar => F64(bar.0) < pointed < F64(bar.1)) else return :nothing
   :bar(start, end)
 }
 
