@@ -89,6 +89,12 @@ pub fn Layer.shown_at(self, property: Property, frame: Frame) -> Amount {
 // A value beyond the property's limits is brought within them.
 pub fn Layer.set(edit self, property: Property, frame: Frame, value: F64) {
   claim if property.least <= value <= property.most { @shown_at(property, frame) == value }
+
+  // It never goes the wrong way, or further than it was asked to.
+  spec was = old @shown_at(property, frame)
+  claim if value <= was { value <= @shown_at(property, frame) <= was }
+  claim if value >= was { was <= @shown_at(property, frame) <= value }
+
   claim @track(property).agrees_beside((old self).track(property), frame)
   claim every other: Property {
     other == property or identical(@track(other), (old self).track(other))
