@@ -86,7 +86,8 @@ pub fn Layer.shown_at(self, property: Property, frame: Frame) -> Amount {
   property.shown(@track(property).value_at(frame))
 }
 
-// A value beyond the property's limits is brought within them.
+// A value stops at the property's limits. A new parent or a curve may have taken it beyond them
+// already, and then it can only come back toward them.
 pub fn Layer.set(edit self, property: Property, frame: Frame, value: F64) {
   claim if property.least <= value <= property.most { @shown_at(property, frame) == value }
 
@@ -100,7 +101,9 @@ pub fn Layer.set(edit self, property: Property, frame: Frame, value: F64) {
     other == property or identical(@track(other), (old self).track(other))
   }
 
-  @track(property).set_value(frame, within(value, property.least, property.most))
+  now = @shown_at(property, frame)
+  @track(property)
+    .set_value(frame, within(value, min(property.least, now), max(property.most, now)))
 }
 
 pub fn Layer.animated(self) -> List<Property> {
