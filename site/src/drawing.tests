@@ -83,3 +83,14 @@ test "the selection is outlined where the layer is on this frame" {
     ["x", "y", "width", "height"].map(name => tab.attribute(css("#stage .outline"), name) else "")
   expect edges == ["244", "202", "312", "46"]
 }
+
+test "the keyboard alone can add a box, and a label inside it" {
+  tab = open_tab("/")
+  tab.store(:local, "scene", `{"frames": 60, "layers": []}`)
+  tab.press("shift+b")
+  expect tab.count(drawn("Box 1")) == 1
+  expect transform_of(tab, "Box 1") == "translate(340 210) scale(1)"
+  for key in ["shift+right", "shift+t", "o", "k", "enter"] { tab.press(key) }
+  expect tab.texts(drawn("Label 1")) == ["ok"] and is_inside(tab, "Label 1", "Box 1")
+  expect transform_of(tab, "Label 1") == "translate(0 28) scale(1)"
+}
