@@ -1,5 +1,9 @@
+import json
 import test_tabs { css, open_tab }
-import ./helpers { drawn, go_to, is_inside, keyframes, pull, selected, sweep, transform_of }
+import ./helpers { drawn, go_to, is_inside, keyframes, pull, select, selected, sweep, transform_of }
+import ./rules/layer { Kind, Layer }
+import ./rules/scene { Scene, box }
+import ./state/commands { Command }
 
 with test_tabs
 
@@ -93,4 +97,21 @@ test "the keyboard alone can add a box, and a label inside it" {
   for key in ["shift+right", "shift+t", "o", "k", "enter"] { tab.press(key) }
   expect tab.texts(drawn("Label 1")) == ["ok"] and is_inside(tab, "Label 1", "Box 1")
   expect transform_of(tab, "Label 1") == "translate(0 28) scale(1)"
+}
+
+test "every kind of layer has a shortcut that makes one" {
+  set_time_limit(240s)
+  var scene = Scene(), made = List<Kind>()
+  scene.add(Layer { ..box("Holder"), kind: :group })
+  tab = open_tab("/")
+  for command in Command.all {
+    tab.store(:local, "scene", json.encode(scene))
+    select(tab, "Holder")
+    tab.press(command.keys.replace("mod", "ctrl"))
+    saved = json.decode<Scene>(try tab.stored(:local, "scene"))
+    made.append(saved.layers.filter(layer => layer.name != "Holder").map(layer => layer.kind))
+    tab.press("escape")
+  }
+
+  expect Kind.all.filter(kind => not made.has(kind)) == []
 }
