@@ -2,7 +2,7 @@
 import ./layer { Id, Kind, Layer, Look, Property, Side, hex, longest_side }
 import ./move { Conversion, Frame }
 import ./pose { Area, Point }
-import ./scene { Place, Scene }
+import ./scene { Place, Scene, stage_height, stage_width }
 
 // The topmost box or label that can be seen at a point.
 pub fn layer_at(scene: Scene, point: Point, frame: Frame) -> Id? {
@@ -26,6 +26,16 @@ pub fn draw(edit scene: Scene, kind: Kind, area: Area, frame: Frame) -> Id {
   layer.set(:x, frame, inside.x.round())
   layer.set(:y, frame, inside.y.round())
   scene.add(layer, Place { parent })
+}
+
+// Adds a box or a label of a usual size, in the middle of a layer or of the stage.
+pub fn add_centered(edit scene: Scene, kind: Kind, parent: Layer?) -> Id {
+  look = usual_look(kind)
+  width = parent.map(it => F64(it.look.width)) else stage_width
+  height = parent.map(it => F64(it.look.height)) else stage_height
+  x = ((width - F64(look.width)) / 2.0).round()
+  y = ((height - F64(look.height)) / 2.0).round()
+  scene.add(Layer(kind, scene.unused_name(kind.label), x, y, look), Place { parent: parent?.id })
 }
 
 table usual_look(kind: Kind) -> Look {

@@ -1,11 +1,18 @@
 // Changes to the outline of layers.
 import widgets/toasts
-import ../rules/layer { Id }
+import ../rules/layer { Id, Kind }
 import ../rules/regroup
 import ../rules/scene { Place }
+import ../rules/staging
 import ./document
 import ./playback
 import ./selection
+
+// This is the keyboard's way to draw.
+pub fn add(kind: Kind) {
+  is_added = document.change(scene => selection.select(staging.add_centered(edit scene, kind, selection.layer)))
+  if is_added and kind == :text { Window.focus("words") }
+}
 
 pub fn move(id: Id, place: Place) {
   playback.pause()

@@ -24,6 +24,8 @@ pub table Command | label: Str                | keys: Keys {
   select_tool     | "Select"                  | "v"
   box_tool        | "Box"                     | "b"
   label_tool      | "Label"                   | "t"
+  add_box | "Add a box" | "shift+b"
+  add_label | "Add a label" | "shift+t"
   nudge_left      | "Nudge left"              | "shift+left"
   nudge_right     | "Nudge right"             | "shift+right"
   nudge_up        | "Nudge up"                | "shift+up"
@@ -86,6 +88,8 @@ pub fn run(command: Command) {
     :select_tool => pointing.pick_tool(none)
     :box_tool => pointing.pick_tool(:box)
     :label_tool => pointing.pick_tool(:text)
+    :add_box => arranging.add(:box)
+    :add_label => arranging.add(:text)
     :nudge_left => pointing.nudge(:x, -1.0)
     :nudge_right => pointing.nudge(:x, 1.0)
     :nudge_up => pointing.nudge(:y, -1.0)
