@@ -1,5 +1,5 @@
 import test_tabs { BrowserTab, css, open_tab }
-import ./helpers { drawn, go_to, keyframes, transform_of }
+import ./helpers { drawn, enter, go_to, keyframes, transform_of }
 
 with test_tabs
 
@@ -54,4 +54,15 @@ test "a saved scene that can't be read is reported" {
   tab.store(:local, "scene", "nonsense")
   tab.reload()
   expect tab.is_visible("Your saved scene couldn't be read, so this is the example.")
+}
+
+test "a change is saved where it outlasts a crash, and an older page's scene carries over" {
+  tab = open_tab("/")
+  tab.store(:local, "scene", `{"frames":90,"layers":[]}`)
+  tab.reload()
+  expect tab.value("Length in frames") == "90"
+  enter(tab, "Length in frames", "120")
+  expect tab.stored(:unsent, "scene") == `{"frames":120,"layers":[]}`
+  tab.reload()
+  expect tab.value("Length in frames") == "120"
 }
