@@ -10,7 +10,9 @@ import ./selection
 
 // This is the keyboard's way to draw.
 pub fn add(kind: Kind) {
-  is_added = document.change(scene => selection.select(staging.add_centered(edit scene, kind, selection.layer)))
+  is_added = document.change(
+    scene => selection.select(staging.add_centered(edit scene, kind, selection.layer))
+  )
   if is_added and kind == :text { Window.focus("words") }
 }
 

@@ -24,8 +24,8 @@ pub table Command | label: Str                | keys: Keys {
   select_tool     | "Select"                  | "v"
   box_tool        | "Box"                     | "b"
   label_tool      | "Label"                   | "t"
-  add_box | "Add a box" | "shift+b"
-  add_label | "Add a label" | "shift+t"
+  add_box         | "Add a box"               | "shift+b"
+  add_label       | "Add a label"             | "shift+t"
   nudge_left      | "Nudge left"              | "shift+left"
   nudge_right     | "Nudge right"             | "shift+right"
   nudge_up        | "Nudge up"                | "shift+up"
