@@ -90,7 +90,7 @@ test "the selection is outlined where the layer is on this frame" {
 
 test "the keyboard alone can add a box, and a label inside it" {
   tab = open_tab("/")
-  tab.store(:local, "scene", `{"frames": 60, "layers": []}`)
+  tab.store(:unsent, "scene", `{"frames": 60, "layers": []}`)
   tab.press("shift+b")
   expect tab.count(drawn("Box 1")) == 1
   expect transform_of(tab, "Box 1") == "translate(340 210) scale(1)"
@@ -105,10 +105,10 @@ test "every kind of layer has a shortcut that makes one" {
   scene.add(Layer { ..box("Holder"), kind: :group })
   tab = open_tab("/")
   for command in Command.all {
-    tab.store(:local, "scene", json.encode(scene))
+    tab.store(:unsent, "scene", json.encode(scene))
     select(tab, "Holder")
     tab.press(command.keys.replace("mod", "ctrl"))
-    saved = json.decode<Scene>(try tab.stored(:local, "scene"))
+    saved = json.decode<Scene>(try tab.stored(:unsent, "scene"))
     made.append(saved.layers.filter(layer => layer.name != "Holder").map(layer => layer.kind))
     tab.press("escape")
   }

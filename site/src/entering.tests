@@ -29,7 +29,7 @@ type Exit =
   | reload
 
 // Types a value and leaves its field. Returns the scene that's saved, and the playhead's frame.
-fn outcome(exit: Exit, presses_enter: Bool) -> (Text?, Text) {
+fn outcome(exit: Exit, presses_enter: Bool) -> (Text, Text) {
   tab = open_tablet("{presses_enter}")
   tab.type("Y", "99")
   if presses_enter { tab.press("enter") }
@@ -49,7 +49,7 @@ fn outcome(exit: Exit, presses_enter: Bool) -> (Text?, Text) {
     :reload => tab.reload()
   }
 
-  (tab.stored(:local, "scene"), tab.value("Frame"))
+  (tab.stored(:unsent, "scene") else panic("the entry was lost"), tab.value("Frame"))
 }
 
 test "leaving a field in any way but Escape is the same as pressing Enter first" {

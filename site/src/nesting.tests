@@ -98,7 +98,7 @@ test "the Parent field keeps a layer over what it covered, and brings it no furt
 
   scene.add(box("front"))
   tab = open_tab("/")
-  tab.store(:local, "scene", json.encode(scene))
+  tab.store(:unsent, "scene", json.encode(scene))
   tab.press_in(css("[role=tree]"), "*")
   for layer in scene.layers.filter(it => it.kind == :box) {
     select(tab, layer.name)
@@ -111,7 +111,7 @@ test "the Parent field keeps a layer over what it covered, and brings it no furt
       })
 
       tab.type("Parent", label)
-      saved = json.decode<Scene>(try tab.stored(:local, "scene"))
+      saved = json.decode<Scene>(try tab.stored(:unsent, "scene"))
       expect painted(saved) == (wanted else try orders.last())
       tab.click("Undo")
     }

@@ -1,4 +1,4 @@
-import test_tabs { BrowserTab, css, open_tab }
+import test_tabs { BrowserTab, TabStorageArea, css, open_tab }
 import ./helpers { drawn, enter, go_to, keyframes, transform_of }
 
 with test_tabs
@@ -51,7 +51,7 @@ test "an empty scene says what to do everywhere, and can be undone" {
 
 test "a saved scene that can't be read is reported" {
   tab = open_tab("/")
-  tab.store(:local, "scene", "nonsense")
+  tab.store(each<TabStorageArea>(:unsent, :local), "scene", "nonsense")
   tab.reload()
   expect tab.is_visible("Your saved scene couldn't be read, so this is the example.")
 }

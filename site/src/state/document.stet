@@ -6,7 +6,10 @@ import ../rules/examples { Example }
 import ../rules/layer { Id, Layer }
 import ../rules/scene { Refusal, Scene }
 
-live saved = storage.slot("scene", Example.dialog.scene(), on.outside_change: forget_history())
+// Only the :unsent area outlasts a crash. Older versions of the page saved in :local, so a scene
+// there stands in until the first change.
+live older = storage.slot("scene", Example.dialog.scene())
+live saved = storage.slot("scene", @older.value, area: :unsent, on.outside_change: forget_history())
 var history = History<Scene>.new(max_steps: 200)
 
 // While something is being dragged, this is what letting go would save.
@@ -75,13 +78,10 @@ fn save(changed: Scene) {
 }
 
 task report_unreadable {
-  run while @saved.is_unreadable
+  run while @saved.is_unreadable or (@saved.found is none and @older.is_unreadable)
 
-  toasts.show(
-    "Your saved scene couldn't be read, so this is the example.",
-    kind: :error,
-    duration: 0s,
-  )
+  shown = if @older.found is none { "the example" } else { "an older one" }
+  toasts.show("Your saved scene couldn't be read, so this is {shown}.", kind: :error, duration: 0s)
 }
 
 // Otherwise Undo would erase another tab's work.
