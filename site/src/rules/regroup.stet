@@ -25,6 +25,11 @@ pub fn reparent(edit scene: Scene, id: Id, place: Place, playhead: Frame) {
   // The layer keeps its name and its look.
   claim if (old scene).layer(id) is some(was) { scene.layer(id) is some(now) and now.is_like(was) }
 
+  // Its position and scale keep their keyframes, on the same frames.
+  claim if (old scene).layer(id) is some(was) {
+    scene.layer(id) is some(now) and keeps_timing(was, now)
+  }
+
   // The layers inside it stay in place too.
   claim every inner: Id {
     if succeeds and (old scene).holds(id, inner) { is_in_place(old scene, scene, inner, playhead) }
@@ -108,6 +113,16 @@ spec fn is_usual_layer(layer: Layer, playhead: Frame) -> Bool {
   }
 }
 
+spec fn keeps_timing(before: Layer, after: Layer) -> Bool {
+  have_same_frames(before.x, after.x)
+    and have_same_frames(before.y, after.y)
+    and have_same_frames(before.scale, after.scale)
+}
+
+spec fn have_same_frames(a: Track, b: Track) -> Bool {
+  a.keys.size == b.keys.size and every i, key in a.keys { b.keys[i].frame == key.frame }
+}
+
 spec fn differ_only_in(before: Scene, after: Scene, id: Id) -> Bool {
   every other: Id {
     if other != id and before.has(other) {
@@ -134,6 +149,9 @@ pub fn looks_the_same(before: Scene, after: Scene, id: Id) -> Bool {
 // Wraps a layer in a new group of its own size, and returns that group's id.
 pub fn group(edit scene: Scene, id: Id, playhead: Frame) -> Id {
   claim if fails { identical(scene, old scene) } else { scene.parent(id) == result }
+  claim every other: Id {
+    if (old scene).has(other) { scene.has(other) }
+  }
 
   layer = scene.layer(id) else fail gone
   look = Look { width: layer.look.width, height: layer.look.height }
@@ -150,16 +168,33 @@ pub fn group(edit scene: Scene, id: Id, playhead: Frame) -> Id {
 pub fn ungroup(edit scene: Scene, id: Id, playhead: Frame) {
   claim if fails { identical(scene, old scene) } else { not scene.has(id) }
 
+  // Only the group goes.
+  claim every other: Id { other == id or scene.has(other) == (old scene).has(other) }
+
   layer = scene.layer(id) else fail gone
   if layer.is_animated() {
     fail Refusal { reason: "{layer.name} has keyframes of its own, which ungrouping would lose." }
   }
 
   var changed = scene
-  for child in scene.children(id) {
+  children = scene.children(id)
+  for at, child in children {
+    invariant every other: Id { changed.has(other) == scene.has(other) }
+    invariant every other: Id {
+      if changed.parent(other) == id {
+        any i in at..children.size { children[i].id == other }
+      }
+    }
+
     reparent(edit changed, child.id, Place { parent: scene.parent(id), before: id }, playhead)
     if not looks_the_same(scene, changed, child.id) {
       fail Refusal { reason: "Ungrouping would change how {child.name} looks." }
+    }
+  }
+
+  prove every other: Id { other == id or not changed.holds(id, other) } by {
+    prove if changed.position(id) is some(at) and at + 1 < changed.layers.size {
+      changed.parent(changed.layers[at + 1].id) != id
     }
   }
 
@@ -195,7 +230,7 @@ fn parents_apart(scene: Scene, from: Id?, to: Id?, playhead: Frame) -> (Pose, Po
 }
 
 fn carried(layer: Layer, from: Pose, to: Pose) -> Layer? {
-  claim if result is some(moved) { moved.is_like(layer) }
+  claim if result is some(moved) { moved.is_like(layer) and keeps_timing(layer, moved) }
 
   ratio = from.scale / to.scale
   origin = to.inward(Point { x: from.x, y: from.y })

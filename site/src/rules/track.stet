@@ -33,6 +33,16 @@ pub spec fn Track.agrees_beside(self, other: Track, frame: Frame) -> Bool {
     and (every key in other.keys { key.frame == frame or @pins(key.frame, key.value) })
 }
 
+// Whether it keeps each of the other's keyframes whole, easing included, apart from one on this
+// frame and the last one before it.
+spec fn Track.keeps_easings_beside(self, other: Track, frame: Frame) -> Bool {
+  every i, key in other.keys {
+    if key.frame > frame or (i + 1 < other.keys.size and other.keys[i + 1].frame < frame) {
+      @has_copy(key, key.frame)
+    }
+  }
+}
+
 // How many keyframes are on this frame or before it.
 pub fn Track.passed_by(self, frame: Frame) -> Size {
   claim result <= @keys.size
@@ -74,6 +84,7 @@ pub fn Track.add_key(edit self, frame: Frame) {
   claim @keys.size == old @keys.size + (if old @has_key(frame) { 0 } else { 1 })
   claim every other: Frame { @value_at(other) == (old self).value_at(other) }
   claim @agrees_beside(old self, frame)
+  claim @keeps_easings_beside(old self, frame)
 
   if @has_key(frame) { return }
   at = @passed_by(frame)
@@ -96,6 +107,7 @@ pub fn Track.set_value(edit self, frame: Frame, value: Amount) {
   claim @value_at(frame) == value
   claim @has_key(frame) == old @is_animated()
   claim @agrees_beside(old self, frame)
+  claim @keeps_easings_beside(old self, frame)
 
   if not @is_animated() {
     @still = value
@@ -126,6 +138,7 @@ pub fn Track.remove_key(edit self, frame: Frame) {
   claim not @has_key(frame)
   claim @keys.size == old @keys.size - (if old @has_key(frame) { 1 } else { 0 })
   claim @agrees_beside(old self, frame)
+  claim @keeps_easings_beside(old self, frame)
 
   at = @keys.find_where(key => key.frame == frame) else return
   removed = @keys.remove(at)
