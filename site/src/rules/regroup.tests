@@ -146,6 +146,23 @@ test "ungrouping a scaled, see-through group changes no frame, or the order of p
   expect others.all(id => looks_the_same(before, after, id))
 }
 
+type Zoom = Int where 2 <= it <= 10000
+
+test "a layer with split moves and contents can go in and out of tiny or huge parents" (
+  sketches: [Sketch; 5],
+  trips: [(Zoom, Early); 4],
+) {
+  before = scene_of(sketches, (_, _) => true)
+  var after = copy before
+  for (zoom, playhead) in trips {
+    parent = after.add(Layer { ..box("parent", x: 700.1, y: -300.7), scale: Track(F64(zoom)) })
+    reparent(edit after, 1, Place { parent }, playhead)
+    reparent(edit after, 1, Place {}, playhead)
+  }
+
+  expect every id in 1..=5 { looks_the_same(before, after, id) }
+}
+
 test "a split that no CSS curve can express survives a new parent" {
   var scene = Scene()
   card = scene.add(Layer { ..box("card", x: 0.1), scale: Track(70.0) })
