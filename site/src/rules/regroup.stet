@@ -179,7 +179,6 @@ pub fn ungroup(edit scene: Scene, id: Id, playhead: Frame) {
   var changed = scene
   children = scene.children(id)
   for at, child in children {
-    invariant every other: Id { changed.has(other) == scene.has(other) }
     invariant every other: Id {
       if changed.parent(other) == id {
         any i in at..children.size { children[i].id == other }

@@ -79,6 +79,7 @@ proof fn axis_is_bounded(side: F64, from: F64, from_scale: F64, to: F64, to_scal
   claim ((from - to) / to_scale + (from_scale / to_scale - 1.0) * side / 2.0).abs() <= 5e5
 }
 
+// These two say why converting an opacity can't take it out of range, whether or not it's capped.
 proof fn fainter_stays_in_range(value: Amount, ratio: F64) {
   require 0.0 <= ratio < 0.999999
 
