@@ -75,3 +75,13 @@ test "Escape drops an entry" {
   tab.press("escape")
   expect tab.is_disabled("Undo")
 }
+
+test "the palette opens from a field, and its own field doesn't swallow a click" {
+  tab = open_tablet("tablet")
+  tab.type("X", "99")
+  for key in ["ctrl+k", "a", "d", "d"] { tab.press(key) }
+  tab.click(css("[role=option]", showing: "Add a label"))
+  expect tab.is_focused("Words")
+  tab.click("Select Dialog")
+  expect tab.value("X") == "99"
+}
