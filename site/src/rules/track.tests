@@ -90,3 +90,33 @@ test "a capped track holds at its cap, and is otherwise as it was" (
   track.add_key(cut)
   expect played(track.capped(F64(most))) == played(track).map(value => min(value, F64(most)))
 }
+
+// A 400 px overshoot, split where it first nears its end.
+pub fn split_overshoot() -> Track {
+  var track = track_of([(0, 0.0), (30, 400.0)], curve: Preset.overshoot.curve)
+  track.add_key(11)
+  track
+}
+
+expect [11, 17].map(frame => split_overshoot().value_at(frame).round_to(1)) == [398.9, 439.1]
+
+test "a split overshoot keeps its bounce when its end is nudged" {
+  (end, least, most) = each((401.0, 437.1, 441.1), (398.9, 436.9, 441.3))
+  var track = split_overshoot()
+  track.set_value(30, end)
+  expect least <= track.value_at(17) <= most
+  expect played(track)[..12] == played(split_overshoot())[..12]
+}
+
+test "a large edit doesn't multiply a bounce" {
+  var track = split_overshoot()
+  track.set_value(30, 800.0)
+  expect played(track).all(value => value <= 1239.1)
+  expect played(track)[..12] == played(split_overshoot())[..12]
+}
+
+test "a split overshoot keeps its bounce when it's made longer" {
+  track = try split_overshoot().shifted([30], 19)
+  expect track.value_at(23).round_to(1) == 439.1
+  expect played(track)[..12] == played(split_overshoot())[..12]
+}
