@@ -1,4 +1,4 @@
-import ./curve { Preset }
+import ./curve { Preset, Time }
 
 pub fn track_of(keys: [(Frame, Amount)], curve: Curve = Preset.linear.curve) -> Track {
   var track = Track(0.0)
@@ -119,4 +119,95 @@ test "a split overshoot keeps its bounce when it's made longer" {
   track = try split_overshoot().shifted([30], 19)
   expect track.value_at(23).round_to(1) == 439.1
   expect played(track)[..12] == played(split_overshoot())[..12]
+}
+
+// Which keyframe is meant, counting round again if there are fewer.
+type Nth = Int where 0 <= it <= 7
+
+// A nudge is in fiftieths of a pixel, and `level` gives a keyframe the value of the one before it.
+type Tweak = split(Early) | nudge(Nth, i16) | level(Nth) | retime(Nth, Early)
+type Cut = Int where 1 <= it <= 29
+
+// A move that's split and then edited, so that all of its moves are halves.
+fn tweaked(curve: Curve, distance: i8, cut: Cut, tweaks: [Tweak]) -> Track {
+  var track = track_of([(0, -40.0), (30, F64(distance) * 4.0 - 40.0)], curve: curve)
+  track.add_key(cut)
+  for tweak in tweaks {
+    keys = copy track.keys
+    match tweak {
+      :split(frame) => track.add_key(frame)
+      :nudge(nth, by) => {
+        key = keys[nth % keys.size]
+        track.set_value(key.frame, key.value + F64(by) / 50.0)
+      }
+      :level(nth) => {
+        at = nth % (keys.size - 1)
+        track.set_value(keys[at + 1].frame, keys[at].value)
+      }
+      :retime(nth, frame) => {
+        from = keys[nth % keys.size].frame
+        track = track.shifted([from], frame - from) else track
+      }
+    }
+  }
+
+  track
+}
+
+test "changing either end of a half moves no frame by more than twice as much" (
+  curve: Curve,
+  distance: i8,
+  cut: Cut,
+  tweaks: [Tweak; 4],
+) {
+  for done in 0..=tweaks.size {
+    before = tweaked(curve, distance, cut, tweaks[..done])
+    for key in before.keys {
+      for change in [-400.0, -1.0, 0.1, 30.0] {
+        var after = copy before
+        after.set_value(key.frame, key.value + change)
+        expect every frame in 0..=40 {
+          after.value_at(frame).is_near(before.value_at(frame), 2.0 * change.abs())
+        }
+      }
+    }
+  }
+}
+
+test "halves that take twice as long pass through the same values" (
+  curve: Curve,
+  distance: i8,
+  cut: Cut,
+  tweaks: [Tweak; 4],
+) {
+  for done in 0..=tweaks.size {
+    before = tweaked(curve, distance, cut, tweaks[..done])
+    var after = copy before
+    for key in reverse before.keys { after = try after.shifted([key.frame], key.frame) }
+
+    // Where a curve is vertical, rounding in its time shows in its value.
+    expect every frame in 0..=40 {
+      after.value_at(2 * frame).is_near(before.value_at(frame), 0.1)
+    }
+  }
+}
+
+test "a half that neither overshoots nor winds up is stretched in proportion" (
+  handles: [Time; 4],
+  cut: Cut,
+  ends: (i8, i8),
+) {
+  var before =
+    track_of([(0, 0.0), (30, 400.0)], curve: Curve(handles[0], handles[1], handles[2], handles[3]))
+  before.add_key(cut)
+  var after = copy before
+  after.set_value(0, F64(ends.0))
+  after.set_value(30, F64(ends.1))
+
+  middle = before.value_at(cut)
+  for frame in 0..=30 {
+    end: Frame = if frame < cut { 0 } else { 30 }
+    share = (before.value_at(frame) - middle) / (before.value_at(end) - middle)
+    expect after.value_at(frame).is_near(middle + share * (after.value_at(end) - middle), 0.01)
+  }
 }
