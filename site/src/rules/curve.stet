@@ -30,21 +30,14 @@ pub fn Curve.new(x1: F64, y1: F64, x2: F64, y2: F64) -> Curve {
 }
 
 // How much of a move is done when this share of its time has passed.
-pub fn Curve.progress(self, time: F64) -> F64 {
-  at = @parameter_at(time)
-  blossom(@y1, @y2, at, at, at)
+pub fn Curve.progress(self, time: F64) -> F64 { @arc(1.0).value_at(time) }
+
+pub fn Curve.arc(self, rise: F64) -> Arc {
+  Arc { x1: @x1, y1: @y1 * rise, x2: @x2, y2: @y2 * rise, rise }
 }
 
-// Returns the stretch between two times as a curve of its own. CSS can't express every stretch,
-// such as one that ends where it began, and then this is only a curve near it.
-pub fn Curve.between(self, start: F64, end: F64) -> Curve {
-  (from, to) = (@parameter_at(start), @parameter_at(end))
-  (x1, x2) = handles_between(@x1, @x2, from, to) else return Preset.linear.curve
-  (y1, y2) = handles_between(@y1, @y2, from, to) else return Preset.linear.curve
-  if x1 == y1 and x2 == y2 { Preset.linear.curve } else { Curve(x1, y1, x2, y2) }
-}
-
-// The same curve, with any wind-up or overshoot cut down to an ordinary size.
+// The same curve, with any wind-up or overshoot cut down to the size of the move itself. So when
+// one of the move's ends is changed, no point on the way changes by more than twice as much.
 pub fn Curve.tamed(self) -> Curve {
   Curve(@x1, within(@y1, -1.0, 2.0), @x2, within(@y2, -1.0, 2.0))
 }
@@ -75,32 +68,64 @@ pub fn Curve.read(text: Str) -> Curve? {
   }
 }
 
-// Time never runs backward along a curve, so halving finds the point that has a given time.
-fn Curve.parameter_at(self, time: F64) -> F64 {
+// A curve that goes from 0 to `rise`, in any units. Every stretch of an arc is an arc, even one
+// that CSS can't express, as when it ends where it began or has a handle outside its own time.
+pub data Arc { x1: F64, y1: F64, x2: F64, y2: F64, rise: F64 }
+
+pub fn Arc.value_at(self, time: F64) -> F64 {
+  at = @parameter_at(time)
+  blossom(@y1, @y2, @rise, at, at, at)
+}
+
+// The stretch between two times. Its ends are found as exactly as they can be, since any error in
+// time shows where an arc is vertical.
+pub fn Arc.between(self, start: F64, end: F64) -> Arc {
+  (from, to) = (@parameter_at(start, halvings: 54), @parameter_at(end, halvings: 54))
+  (x1, x2, duration) = axis_between(@x1, @x2, 1.0, from, to)
+  (y1, y2, rise) = axis_between(@y1, @y2, @rise, from, to)
+  if duration.abs() < 1e-9 { return Preset.linear.curve.arc(rise) }
+  Arc { x1: x1 / duration, y1, x2: x2 / duration, y2, rise }
+}
+
+// Whether it keeps to one speed, as a hold does too.
+pub fn Arc.is_straight(self) -> Bool {
+  (@y1 - @x1 * @rise).abs() + (@y2 - @x2 * @rise).abs() <= 1e-9 * @rise.abs()
+}
+
+// The nearest curve that CSS can express.
+pub fn Arc.curve(self) -> Curve {
+  goes_nowhere = @rise.abs() <= 1e-9 * (@y1.abs() + @y2.abs())
+  if goes_nowhere or @is_straight() { return Preset.linear.curve }
+  Curve(@x1, @y1 / @rise, @x2, @y2 / @rise)
+}
+
+// Time never runs backward along an arc, so halving finds the point that has a given time.
+fn Arc.parameter_at(self, time: F64, halvings: Int = 40) -> F64 {
   if time <= 0.0 { return 0.0 }
   if time >= 1.0 { return 1.0 }
   var low = 0.0, high = 1.0
-  for _ in 0..40 {
+  for _ in 0..halvings {
     middle = (low + high) / 2.0
-    if blossom(@x1, @x2, middle, middle, middle) < time { low = middle } else { high = middle }
+    if blossom(@x1, @x2, 1.0, middle, middle, middle) < time { low = middle } else { high = middle }
   }
 
   high
 }
 
-// De Casteljau's construction for the points 0, `first`, `second` and 1, with a parameter for each
-// round. Three equal parameters give a point on the curve, and mixed ones give a stretch's handles.
-fn blossom(first: F64, second: F64, a: F64, b: F64, c: F64) -> F64 {
-  (left, middle, right) = (blend(0.0, first, a), blend(first, second, a), blend(second, 1.0, a))
+// De Casteljau's construction for the points 0, `first`, `second` and `last`, with a parameter for
+// each round. Three equal parameters give a point on the arc, and mixed ones give a stretch's
+// handles.
+fn blossom(first: F64, second: F64, last: F64, a: F64, b: F64, c: F64) -> F64 {
+  (left, middle, right) = (blend(0.0, first, a), blend(first, second, a), blend(second, last, a))
   blend(blend(left, middle, b), blend(middle, right, b), c)
 }
 
-// One axis of a stretch's handles, scaled so that the stretch runs from 0 to 1.
-fn handles_between(first: F64, second: F64, from: F64, to: F64) -> (F64, F64)? {
-  start = blossom(first, second, from, from, from)
-  span = blossom(first, second, to, to, to) - start
-  if span.abs() < 1e-9 { return none }
-  near = blossom(first, second, from, from, to)
-  far = blossom(first, second, from, to, to)
-  ((near - start) / span, (far - start) / span)
+// One axis of a stretch's two handles and its end, measured from its start.
+fn axis_between(first: F64, second: F64, last: F64, from: F64, to: F64) -> (F64, F64, F64) {
+  start = blossom(first, second, last, from, from, from)
+  (
+    blossom(first, second, last, from, from, to) - start,
+    blossom(first, second, last, from, to, to) - start,
+    blossom(first, second, last, to, to, to) - start,
+  )
 }

@@ -9,7 +9,7 @@ test "progress matches the known values of CSS's `ease`" {
 test "a stretch of a curve retraces it" {
   whole = each(Preset.all).curve
   (start, end) = each((0.0, 0.3), (0.3, 1.0), (0.1, 0.6))
-  part = whole.between(start, end)
+  part = whole.arc(1.0).between(start, end).curve()
   for step in 0..=10 {
     share = F64(step) / 10.0
     retraced = blend(whole.progress(start), whole.progress(end), part.progress(share))
@@ -17,7 +17,7 @@ test "a stretch of a curve retraces it" {
   }
 }
 
-expect Preset.linear.curve.between(0.2, 0.7).css() == "linear"
+expect Preset.linear.curve.arc(-70.0).between(0.2, 0.7).curve().css() == "linear"
 expect Preset.wind_up.curve.css() == "cubic-bezier(0.36, 0, 0.66, -0.56)"
 
 test "a curve is read with or without its name, if CSS would take it" {

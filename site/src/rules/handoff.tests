@@ -1,8 +1,8 @@
 import ./examples { Example }
-import ./move { last_frame }
+import ./move { Amount, last_frame }
 import ./scene { Place, box }
 import ./sketches { Early, Reworks, Sketch, reworked, scene_of }
-import ./track { track_of }
+import ./track { split_overshoot, track_of }
 
 pub fn opening() -> Scene {
   var scene = Scene()
@@ -210,5 +210,15 @@ test "the copied table retraces the longest and farthest moves, on any curve" (
   for cut in cuts { layer.track(property).add_key(cut) }
   var scene = Scene()
   scene.add(layer)
+  expect_table_retraces(scene)
+}
+
+test "the copied table has the bounce of an edited half, even one that ends where it began" {
+  var x = split_overshoot()
+  x.set_value(30, each<Amount>(401.0, 398.9, x.value_at(11), 800.0))
+  x.add_key(each(0, 20))
+  var scene = Scene()
+  scene.add(Layer { ..box("card"), x })
+  expect x.value_at(17) > 436.9
   expect_table_retraces(scene)
 }

@@ -19,15 +19,13 @@ pub fn Keyframe.part_until(self, next: Keyframe) -> Part {
   claim is_same(result.value_after(next.frame - @frame), next.value)
 
   frames = next.frame - @frame
-  curve = match @easing {
+  whole = match @easing {
     :part(part) if joins(part, self, next) => return part
-    :part(part) if part.has_whole_curve() => part.whole.curve
-    // A part that ends near where it began has a huge overshoot, relative to its distance.
-    :part(part) => part.curve().tamed()
-    :curve(own) => own
+    :part(part) => part.stretched(@value, next.value, frames)
+    :curve(curve) => Move { from: @value, to: next.value, frames, curve }
   }
 
-  Part { whole: Move { from: @value, to: next.value, frames, curve }, start: 0, end: frames }
+  Part { whole, start: 0, end: frames }
 }
 
 fn joins(part: Part, from: Keyframe, to: Keyframe) -> Bool {
@@ -51,10 +49,17 @@ pub fn Keyframe.converted(self, conversion: Conversion) -> Keyframe? {
       :part(was) => key.easing is :part(now)
         and identical(now, Part {
           ..was,
-          whole: Move { ..was.whole, from: now.whole.from, to: now.whole.to },
+          whole: Move {
+            ..was.whole,
+            from: now.whole.from,
+            to: now.whole.to,
+            bounce: now.whole.bounce,
+          },
         })
         and now.whole.from == conversion.apply(was.whole.from)
         and now.whole.to == conversion.apply(was.whole.to)
+        and (now.whole.bounce is none) == (was.whole.bounce is none)
+        and now.whole.bounce == was.whole.bounce?.converted(conversion)
     }
   }
 
@@ -62,6 +67,7 @@ pub fn Keyframe.converted(self, conversion: Conversion) -> Keyframe? {
   if edit key.easing is :part(part) {
     part.whole.from = try conversion.apply(part.whole.from)
     part.whole.to = try conversion.apply(part.whole.to)
+    if edit part.whole.bounce is some(bounce) { bounce = try bounce.converted(conversion) }
   }
 
   key

@@ -206,7 +206,11 @@ pub spec fn Track.is_within(self, limit: F64) -> Bool {
   @still.abs() <= limit and every key in @keys {
     key.value.abs() <= limit
       and if key.easing is :part(part) {
-        part.whole.from.abs() <= limit and part.whole.to.abs() <= limit
+        part.whole.from.abs() <= limit
+          and part.whole.to.abs() <= limit
+          and if part.whole.bounce is some(bounce) {
+            bounce.y1.abs() <= limit and bounce.y2.abs() <= limit
+          }
       }
   }
 }

@@ -130,12 +130,14 @@ type Cut = Int where 1 <= it <= 29
 
 // A move that's split and then edited, so that all of its moves are halves.
 fn tweaked(curve: Curve, distance: i8, cut: Cut, tweaks: [Tweak]) -> Track {
-  var track = track_of([(0, -40.0), (30, F64(distance) * 4.0 - 40.0)], curve: curve)
+  var track = track_of([(0, -40.0)], curve: curve)
+  track.set_value(30, F64(distance) * 4.0 - 40.0)
   track.add_key(cut)
   for tweak in tweaks {
     keys = copy track.keys
     match tweak {
-      :split(frame) => track.add_key(frame)
+      // A keyframe past the last would begin a whole move.
+      :split(frame) => if frame < keys[keys.size - 1].frame { track.add_key(frame) }
       :nudge(nth, by) => {
         key = keys[nth % keys.size]
         track.set_value(key.frame, key.value + F64(by) / 50.0)
@@ -209,5 +211,19 @@ test "a half that neither overshoots nor winds up is stretched in proportion" (
     end: Frame = if frame < cut { 0 } else { 30 }
     share = (before.value_at(frame) - middle) / (before.value_at(end) - middle)
     expect after.value_at(frame).is_near(middle + share * (after.value_at(end) - middle), 0.01)
+  }
+}
+
+test "edited halves make the same motion in other units, and after they're saved" (
+  curve: Curve,
+  distance: i8,
+  cut: Cut,
+  tweaks: [Tweak; 6],
+) {
+  before = tweaked(curve, distance, cut, tweaks)
+  after =
+    json.decode<Track>(json.encode(try before.converted(Conversion { times: 0.3, plus: 70.1 })))
+  for frame in 0..=40 {
+    expect after.value_at(frame).is_near(before.value_at(frame) * 0.3 + 70.1, 1e-6)
   }
 }
