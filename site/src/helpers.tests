@@ -1,5 +1,7 @@
 // Steps and questions that the page tests share.
+import json
 import test_tabs { BrowserTab, css }
+import ./rules/scene { Scene }
 
 pub fn enter(tab: BrowserTab, field: Str, text: Str) {
   tab.type(field, text)
@@ -7,6 +9,10 @@ pub fn enter(tab: BrowserTab, field: Str, text: Str) {
 }
 
 pub fn go_to(tab: BrowserTab, frame: Int) { enter(tab, "Frame", "{frame}") }
+
+pub fn saved_scene(tab: BrowserTab) -> Scene? {
+  json.try_decode<Scene>(try tab.stored(:unsent, "scene"))
+}
 
 pub fn drawn(name: Str) -> Text { css("[data-layer='{name}']") }
 

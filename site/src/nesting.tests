@@ -1,6 +1,7 @@
 import json
-import test_tabs { BoundingBox, css, open_tab }
-import ./helpers { drawn, go_to, in_tree, is_inside, select, selected, transform_of }
+import test_tabs { BoundingBox, BrowserTab, css, open_tab }
+import ./helpers { drawn, go_to, in_tree, is_inside, saved_scene, select, selected, transform_of }
+import ./rules/examples { Example }
 import ./rules/layer { Id, Layer }
 import ./rules/scene { Place, Scene, box }
 
@@ -116,4 +117,26 @@ test "the Parent field keeps a layer over what it covered, and brings it no furt
       tab.click("Undo")
     }
   }
+}
+
+fn open_at(frame: Int, name: Str) -> BrowserTab {
+  tab = open_tab("/")
+  go_to(tab, frame)
+  select(tab, name)
+  tab
+}
+
+test "stepping past the backdrop in the Parent field doesn't dim a layer" {
+  tab = open_at(30, "Title")
+  tab.press_in("Parent", "up")
+  expect is_inside(tab, "Title", "Backdrop")
+  tab.press("down")
+  expect tab.value("Opacity") == "100"
+  expect saved_scene(tab) == Example.dialog.scene() and tab.is_disabled("Undo")
+
+  for _ in 0..2 { tab.press("up") }
+  expect is_inside(tab, "Title", "Card 6")
+  expect ["X", "Y", "Opacity"].map(field => tab.value(field)) == ["-292", "-210", "100"]
+  tab.click("Undo")
+  expect saved_scene(tab) == Example.dialog.scene() and tab.is_disabled("Undo")
 }
