@@ -140,3 +140,20 @@ test "stepping past the backdrop in the Parent field doesn't dim a layer" {
   tab.click("Undo")
   expect saved_scene(tab) == Example.dialog.scene() and tab.is_disabled("Undo")
 }
+
+test "any steps through the Parent field are the same as choosing the last, and take one Undo" {
+  set_time_limit(240s)
+  name = each("Title", "Row 2")
+  tab = open_at(8, name)
+  for keys in ["up up up", "down down up up", "home down", "end up home"] {
+    tab.focus("Parent")
+    for key in keys.words() { tab.press(key) }
+    (stepped, chosen) = (saved_scene(tab), tab.value("Parent"))
+    if stepped != Example.dialog.scene() { tab.click("Undo") }
+    expect saved_scene(tab) == Example.dialog.scene() and tab.is_disabled("Undo")
+
+    tab.type("Parent", chosen)
+    expect saved_scene(tab) == stepped
+    tab.press("ctrl+z")
+  }
+}
