@@ -1,5 +1,5 @@
 import json
-import test_tabs { BoundingBox, BrowserTab, css, open_tab }
+import test_tabs { BoundingBox, BrowserTab, css, open_blank_tab, open_tab }
 import ./helpers { drawn, go_to, in_tree, is_inside, saved_scene, select, selected, transform_of }
 import ./rules/examples { Example }
 import ./rules/layer { Id, Layer }
@@ -120,7 +120,9 @@ test "the Parent field keeps a layer over what it covered, and brings it no furt
 }
 
 fn open_at(frame: Int, name: Str) -> BrowserTab {
-  tab = open_tab("/")
+  tab = open_blank_tab()
+  tab.add_touch_screen()
+  tab.visit("/")
   go_to(tab, frame)
   select(tab, name)
   tab
@@ -156,4 +158,51 @@ test "any steps through the Parent field are the same as choosing the last, and 
     expect saved_scene(tab) == stepped
     tab.press("ctrl+z")
   }
+}
+
+test "stepping back to the first parent keeps what could be redone" {
+  tab = open_at(30, "Title")
+  for key in ["shift+down", "ctrl+z"] { tab.press(key) }
+  tab.press_in("Parent", "up")
+  expect tab.is_disabled("Redo")
+  tab.press("down")
+  expect tab.is_visible("Title is back as it was.")
+  tab.click("Redo")
+  expect tab.value("Y") == "23"
+}
+
+type Interruption = leave | next_frame | duplicate_and_undo | undo_and_redo
+
+test "after anything else, the Parent field begins a new step" {
+  set_time_limit(240s)
+  tab = open_at(30, "Title")
+  tab.press_in("Parent", "up")
+  match each(Interruption.all) {
+    :leave => tab.press("tab")
+    :next_frame => {
+      tab.finger_down(css(".ruler"), 20.0, 11.0)
+      tab.cancel_touch()
+      expect tab.value("Frame") != "30" and tab.is_focused("Parent")
+    }
+    :duplicate_and_undo => for key in ["ctrl+d", "ctrl+z"] { tab.press(key) }
+    :undo_and_redo => for key in ["ctrl+z", "ctrl+shift+z"] { tab.press(key) }
+  }
+
+  if selected(tab) != ["Title"] { select(tab, "Title") }
+  tab.press_in("Parent", "up")
+  expect is_inside(tab, "Title", "Card 6")
+  tab.click("Undo")
+  expect is_inside(tab, "Title", "Backdrop")
+  tab.click("Undo")
+  expect saved_scene(tab) == Example.dialog.scene()
+}
+
+test "the Parent field's next step doesn't erase what another tab did" {
+  tab = open_at(30, "Title")
+  tab.press_in("Parent", "up")
+  var theirs = try saved_scene(tab)
+  theirs.add(box("Theirs"))
+  tab.store(:unsent, "scene", json.encode(theirs))
+  tab.press("up")
+  expect is_inside(tab, "Title", "Card 6") and tab.count(drawn("Theirs")) == 1
 }

@@ -2,7 +2,7 @@
 import widgets/toasts
 import ../rules/layer { Id, Kind }
 import ../rules/regroup
-import ../rules/scene { Place }
+import ../rules/scene { Place, Scene }
 import ../rules/staging
 import ./document
 import ./playback
@@ -24,8 +24,28 @@ pub fn move(id: Id, place: Place) {
   }
 
   selection.select(id)
-  if place.parent == before.parent(id) { return }
+  if place.parent != before.parent(id) { report_new_parent(before, id) }
+}
 
+// The arrow keys choose each parent that they pass, so each choice starts from the same scene.
+pub fn try_parent(id: Id, parent: Id?) {
+  playback.pause()
+  before = copy document.before_trial
+  is_back = parent == before.parent(id)
+  is_made = document.try_out(scene => if not is_back {
+    regroup.reparent(edit scene, id, before.nearest_place(id, parent), playback.frame)
+  })
+
+  if not is_made { return }
+  selection.select(id)
+  if is_back {
+    toasts.show("{before.layer(id)?.name else return} is back as it was.")
+  } else {
+    report_new_parent(before, id)
+  }
+}
+
+fn report_new_parent(before: Scene, id: Id) {
   name = before.layer(id)?.name else return
   if regroup.looks_the_same(before, document.scene, id) {
     toasts.show("{name} has a new parent, and keeps its place and opacity on every frame.")

@@ -15,25 +15,47 @@ var history = History<Scene>.new(max_steps: 200)
 // While something is being dragged, this is what letting go would save.
 var draft: Scene? = none
 
+// While one choice after another is tried, this is the scene from before the first.
+var trial_start: Scene? = none
+live has_trial_step = @trial_start is some(start) and start != @saved.value
+
 pub live scene = @draft else @saved.value
 pub live is_dragging = @draft is not none
-pub live can_undo = @history.can_undo()
-pub live can_redo = @history.can_redo()
+pub live before_trial = @trial_start else @saved.value
+pub live can_undo = @history.can_undo() or @has_trial_step
+pub live can_redo = @history.can_redo() and not @has_trial_step
 
 // This leaves out a drag's changes, so that the timeline's scale holds still under the pointer.
 pub live length = @saved.value.length()
 
 // Makes a change as one step, or says why it can't be made. Returns whether it was made.
 pub fn change(make_change: fn(edit Scene) fails Refusal) -> ignorable Bool {
+  save(attempt(@saved.value, make_change) else return false)
+  true
+}
+
+// Makes a change in place of the last one that was tried. They're all one step, which lasts until
+// `end_trial` or any other change.
+pub fn try_out(make_change: fn(edit Scene) fails Refusal) -> Bool {
+  changed = attempt(@before_trial, make_change) else return false
+  @trial_start = @before_trial
+  @saved.set(changed)
+  true
+}
+
+pub fn end_trial() {
+  if @has_trial_step { @history.record(@before_trial) }
+  @trial_start = none
+}
+
+fn attempt(take changed: Scene, make_change: fn(edit Scene) fails Refusal) -> Scene? {
   cancel_drag()
-  var changed = copy @saved.value
   make_change(edit changed) catch refusal {
     toasts.show(refusal.reason, kind: :warning)
-    return false
+    return none
   }
 
-  save(changed)
-  true
+  changed
 }
 
 pub fn change_layer(id: Id, make_change: fn(edit Layer)) {
@@ -61,18 +83,21 @@ pub fn cancel_drag() { @draft = none }
 // During a drag, this takes back only the drag.
 pub fn undo_step() {
   if @is_dragging { return cancel_drag() }
+  end_trial()
   var restored = copy @saved.value
   if @history.undo(edit restored) { @saved.set(restored) }
 }
 
 pub fn redo_step() {
   cancel_drag()
+  end_trial()
   var restored = copy @saved.value
   if @history.redo(edit restored) { @saved.set(restored) }
 }
 
 fn save(changed: Scene) {
   if changed == @saved.value { return }
+  end_trial()
   @history.record(@saved.value)
   @saved.set(changed)
 }
@@ -87,5 +112,6 @@ task report_unreadable {
 // Otherwise Undo would erase another tab's work.
 fn forget_history() {
   cancel_drag()
+  @trial_start = none
   @history.clear()
 }

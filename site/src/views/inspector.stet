@@ -40,9 +40,16 @@ view ParentField(id: Id) {
   live parent = document.scene.parent(id)
   live choices = document.scene.layers.filter(it => not document.scene.lineage(it.id).has(id))
 
+  // A new parent is worked out for one layer on one frame.
+  task start_afresh {
+    restart on playback.frame
+
+    document.end_trial()
+  }
+
   <label>
     "Parent"
-    <select value={@parent} on.change={arranging.move(id, document.scene.nearest_place(id, value))}>
+    <select value={@parent} on.change={arranging.try_parent(id, value)} on.blur={document.end_trial()}>
       <option value="">"The stage"</option>
       for choice in @choices {
         <option value={choice.id}>{document.scene.describe(choice)}</option>
