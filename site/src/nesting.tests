@@ -206,3 +206,15 @@ test "the Parent field's next step doesn't erase what another tab did" {
   tab.press("up")
   expect is_inside(tab, "Title", "Card 6") and tab.count(drawn("Theirs")) == 1
 }
+
+test "a layer that the backdrop dims is said to look fainter" {
+  tab = open_at(30, "Title")
+  tab.type("Parent", "Backdrop")
+  expect tab.value("Opacity") == "100" and tab.has_text(css("body"), "now looks fainter")
+}
+
+test "a layer that's moved to the stage is said to leave its old parent" {
+  tab = open_at(18, "Title")
+  tab.type("Parent", "The stage")
+  expect tab.is_visible("Title stays in place at the playhead, and no longer follows Dialog.")
+}
