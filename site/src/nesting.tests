@@ -1,9 +1,10 @@
 import json
-import test_tabs { BoundingBox, BrowserTab, css, open_blank_tab, open_tab }
+import test_tabs { BoundingBox, BrowserTab, css, open_blank_tab, open_tab, wait }
 import ./helpers { drawn, go_to, in_tree, is_inside, saved_scene, select, selected, transform_of }
 import ./rules/examples { Example }
 import ./rules/layer { Id, Layer }
 import ./rules/scene { Place, Scene, box }
+import ./rules/track { Track, track_of }
 
 with test_tabs
 
@@ -217,4 +218,47 @@ test "a layer that's moved to the stage is said to leave its old parent" {
   tab = open_at(18, "Title")
   tab.type("Parent", "The stage")
   expect tab.is_visible("Title stays in place at the playhead, and no longer follows Dialog.")
+}
+
+// A rider is still, inside the mover. A pinned layer has a keyframe, but goes nowhere.
+table Holder | label: Str        | moves: Bool | opacity: Int {
+  stage      | "The stage"       | false       | 100
+  pinned     | "pinned"          | false       | 100
+  faint      | "faint"           | false       | 50
+  unseen     | "unseen"          | false       | 0
+  mover      | "mover"           | true        | 100
+  rider      | "rider, in mover" | true        | 100
+}
+
+test "between any two kinds of parent, the notice says what has changed and no more" {
+  set_time_limit(240s)
+  var scene = Scene()
+  scene.add(Layer { ..box("pinned"), x: track_of([(0, 5.0)]) })
+  scene.add(Layer { ..box("faint"), opacity: Track(50.0) })
+  scene.add(Layer { ..box("unseen"), opacity: Track(0.0) })
+  mover = scene.add(Layer { ..box("mover"), x: track_of([(0, 0.0), (30, 90.0)]) })
+  scene.add(box("rider"), Place { parent: mover })
+  tab = open_tab("/")
+  for from in Holder.all {
+    var start = copy scene
+    chip = Layer { ..box("chip"), y: track_of([(0, 0.0)]) }
+    start.add(chip, Place { parent: scene.layers.first_where(it => it.name == from.name)?.id })
+    for to in Holder.all.filter(it => it != from) {
+      tab.store(:unsent, "scene", json.encode(start))
+      tab.click("Select chip")
+      tab.type("Parent", to.label)
+      said = tab.screen()
+
+      // An opaque layer can be made fainter to match, unless that would erase it.
+      (is_fainter, is_stronger) = (to.opacity < from.opacity, from.opacity == 0)
+      is_same = from.moves == to.moves and not is_fainter and not is_stronger
+      expect said.contains("keeps its place and opacity") == is_same
+      expect said.contains("now looks fainter") == is_fainter
+      expect said.contains("now looks stronger") == is_stronger
+      expect said.contains("with its new parent") == (to.moves and not is_same)
+      expect said.contains("no longer follows {from.name}")
+        == (from != :stage and not to.moves and not is_same)
+      wait(6s)
+    }
+  }
 }
