@@ -19,9 +19,7 @@ test "a layer that's dragged to a new parent stays where the browser drew it" {
   tab.drag(in_tree("Row 1"), in_tree("App"))
   expect is_inside(tab, "Row 1", "App")
   expect is_same_box(tab.bounding_box(css("[data-layer='Row 1'] > rect")), before)
-  expect tab.is_visible(
-    "Row 1 stays in place at the playhead, and now moves and fades with its new parent."
-  )
+  expect tab.is_visible("Row 1 stays in place at the playhead, and no longer follows People.")
 }
 
 test "grouping and ungrouping leave a layer where it was" {

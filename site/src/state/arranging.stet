@@ -46,14 +46,7 @@ pub fn try_parent(id: Id, parent: Id?) {
 }
 
 fn report_new_parent(before: Scene, id: Id) {
-  name = before.layer(id)?.name else return
-  if regroup.looks_the_same(before, document.scene, id) {
-    toasts.show("{name} has a new parent, and keeps its place and opacity on every frame.")
-  } else {
-    toasts.show(
-      "{name} stays in place at the playhead, and now moves and fades with its new parent."
-    )
-  }
+  toasts.show(regroup.notice(before, document.scene, id, playback.frame) else return)
 }
 
 pub fn rename(id: Id, name: Str) {
