@@ -239,3 +239,34 @@ test "ungrouping can't reveal what an invisible group hides" {
     reason: "Ungrouping would change how chip looks.",
   }
 }
+
+// A group, whose id is 1, with A at its corner and B 50 px lower.
+pub fn pair(opacity: Amount, x_of_b: Track) -> Scene {
+  var scene = Scene()
+  parent = scene.add(Layer { ..box("Pair"), kind: :group, opacity: Track(opacity) })
+  look = Look { width: 200, height: 150 }
+  scene.add(Layer { ..box("A"), look }, Place { parent })
+  scene.add(Layer { ..box("B", y: 50.0), look, x: x_of_b }, Place { parent })
+  scene
+}
+
+test "a see-through group isn't ungrouped if its children overlap, even on another frame" {
+  x = each(Track(100.0), track_of([(0, 300.0), (30, 100.0)]))
+  var scene = pair(50.0, x)
+  expect ungroup(edit scene, 1, 0) fails Refusal {
+    reason: "Pair is see-through, and A and B overlap. Ungrouped, one would show through the other.",
+  }
+
+  expect scene == pair(50.0, x)
+}
+
+test "children that only touch can be ungrouped, and take on the group's opacity" {
+  var scene = pair(50.0, Track(200.0))
+  ungroup(edit scene, 1, 0)
+  expect scene.layers.map(layer => layer.opacity) == [Track(50.0), Track(50.0)]
+}
+
+test "an opaque group can be ungrouped wherever its children are" {
+  var scene = pair(100.0, each(Track(100.0), Track(200.0), track_of([(0, 300.0), (30, 100.0)])))
+  expect ungroup(edit scene, 1, 0) succeeds
+}
