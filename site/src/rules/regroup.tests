@@ -1,5 +1,5 @@
 import ./curve { Curve, Preset }
-import ./layer { Property }
+import ./layer { Kind, Property }
 import ./scene { box, outline }
 import ./sketches { Early, Pick, Sketch, scene_of, sketch_frames }
 import ./track { Track, track_of }
@@ -269,4 +269,63 @@ test "children that only touch can be ungrouped, and take on the group's opacity
 test "an opaque group can be ungrouped wherever its children are" {
   var scene = pair(100.0, each(Track(100.0), Track(200.0), track_of([(0, 300.0), (30, 100.0)])))
   expect ungroup(edit scene, 1, 0) succeeds
+}
+
+// The boxes and labels in a layer, itself included, as they lie on the stage.
+fn covered_by(scene: Scene, id: Id, frame: Frame) -> List<Area> {
+  scene.layers
+    .filter(layer => layer.kind != :group and scene.lineage(layer.id).has(id))
+    .filter_map(layer => scene.area_at(layer.id, frame))
+}
+
+// Two areas share some ground if their centers are closer than their sizes allow.
+fn ever_meet(scene: Scene, one: Id, other: Id) -> Bool {
+  any frame in 0..=sketch_frames {
+    covered_by(scene, one, frame).any(a => covered_by(scene, other, frame).any(b => {
+      (a.center().x - b.center().x).abs() < (a.width + b.width) / 2.0 - 1e-6
+        and (a.center().y - b.center().y).abs() < (a.height + b.height) / 2.0 - 1e-6
+    }))
+  }
+}
+
+// Names each two of a group's children that would show through each other without it.
+fn clashes(scene: Scene, id: Id) -> List<Text> {
+  if scene.layer(id)?.opacity.still == 100.0 { return [] }
+  children = scene.children(id)
+  children.flat_map(a => {
+    children
+      .filter(b => a.id != b.id and ever_meet(scene, a.id, b.id))
+      .map(b => "{a.name} and {b.name}")
+  })
+}
+
+test "ungrouping is refused just when two children would show through each other, and names them" (
+  sketches: [Sketch; 5],
+  kinds: [Kind; 5],
+  moves: [Bool; 5],
+  playhead: Early,
+) {
+  var nested = copy sketches
+  for i in 1..5 { nested[i].inside = (nested[i].inside - 1) % i + 1 }
+  var before = scene_of(nested, (id, _) => id != 1 and moves[id - 1])
+  for id in 1..=5 {
+    before.change_layer(id, layer => layer.kind = if id == 1 { :group } else { kinds[id - 1] })
+  }
+
+  var after = copy before
+  ungroup(edit after, 1, playhead) catch refusal {
+    expect is_fair(refusal, before, 1) and after == before
+    return
+  }
+
+  expect clashes(before, 1) == []
+}
+
+fn is_fair(refusal: Refusal, scene: Scene, id: Id) -> Bool {
+  pairs = clashes(scene, id)
+  if pairs.is_empty() {
+    return scene.layer(id) is some(layer) and layer.opacity.still < 1.0
+  }
+
+  pairs.any(names => refusal.reason.contains(names))
 }
