@@ -24,6 +24,12 @@ pub fn Area.has(self, point: Point) -> Bool {
   @x <= point.x <= @x + @width and @y <= point.y <= @y + @height
 }
 
+// Edges that only touch don't overlap, even after rounding.
+pub fn Area.overlaps(self, other: Area) -> Bool {
+  min(@x + @width, other.x + other.width) - max(@x, other.x) > 1e-6
+    and min(@y + @height, other.y + other.height) - max(@y, other.y) > 1e-6
+}
+
 // `x` and `y` are the layer's top left corner. A scale or an opacity of 1 is 100%.
 pub data Pose { x: F64 = 0.0, y: F64 = 0.0, scale: F64 = 1.0, opacity: F64 = 1.0 }
 

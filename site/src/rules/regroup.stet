@@ -1,6 +1,7 @@
 // Changing what a layer is in, without moving it.
 import ./layer { Id, Layer, Look, Property, Side }
 import ./move { Amount, Conversion, Frame, last_frame }
+import ./overlap { overlapping_children }
 import ./pose { Area, Point, Pose }
 import ./scene { Place, Refusal, Scene, gone }
 import ./track { Track }
@@ -210,6 +211,14 @@ pub fn ungroup(edit scene: Scene, id: Id, playhead: Frame) {
   layer = scene.layer(id) else fail gone
   if layer.is_animated() {
     fail Refusal { reason: "{layer.name} has keyframes of its own, which ungrouping would lose." }
+  }
+
+  // A group fades as one. A new parent may have left an opaque one a rounding short of 100%.
+  if layer.opacity.still < 100.0 - 1e-9 and overlapping_children(scene, id) is some((back, front)) {
+    fail Refusal {
+      reason: "{layer.name} is see-through, and {back.name} and {front.name} overlap. "
+        + "Ungrouped, one would show through the other.",
+    }
   }
 
   var changed = scene

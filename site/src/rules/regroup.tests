@@ -136,8 +136,8 @@ test "ungrouping a scaled, see-through group changes no frame, or the order of p
 ) {
   before = scene_of(sketches, (id, _) => id != pick)
   var after = copy before
-  ungroup(edit after, pick, playhead) catch _ {
-    expect (try before.layer(pick)).opacity.still < 1.0 and after == before
+  ungroup(edit after, pick, playhead) catch refusal {
+    expect is_fair(refusal, before, pick) and after == before
     return
   }
 
@@ -264,6 +264,11 @@ test "children that only touch can be ungrouped, and take on the group's opacity
   var scene = pair(50.0, Track(200.0))
   ungroup(edit scene, 1, 0)
   expect scene.layers.map(layer => layer.opacity) == [Track(50.0), Track(50.0)]
+}
+
+test "children that only meet during an overshoot still overlap" {
+  var scene = pair(50.0, track_of([(0, 300.0), (30, 200.0)], curve: Preset.overshoot.curve))
+  expect ungroup(edit scene, 1, 0) fails Refusal { .. }
 }
 
 test "an opaque group can be ungrouped wherever its children are" {
