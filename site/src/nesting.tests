@@ -260,3 +260,11 @@ test "between any two kinds of parent, the notice says what has changed and no m
     }
   }
 }
+
+test "grouping a row partway through its move leaves its handoff alone" {
+  tab = open_at(18, "Row 1")
+  tab.click("Group")
+  tab.click("Hand off")
+  expect tab.texts(css("tbody tr")).filter(row => row.starts_with("Row 1 X"))
+    == ["Row 1 X 40px 0px 150 ms 400 ms cubic-bezier(0.22, 1, 0.36, 1)"]
+}
