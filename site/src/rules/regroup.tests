@@ -129,6 +129,20 @@ test "grouping and ungrouping change no frame" (
   expect every id in 1..=5 { looks_the_same(before, after, id) }
 }
 
+test "a layer ends up at its new group's corner, wherever the playhead is" (
+  sketches: [Sketch; 5],
+  pick: Pick,
+  playhead: Early,
+) {
+  var scene = scene_of(sketches, (_, _) => true)
+  wrapper = group(edit scene, pick, playhead)
+  for axis in [Property.x, :y] {
+    corner = (try scene.layer(wrapper)).track(axis).still
+    expect corner == corner.round()
+    expect (try scene.layer(pick)).shown_at(axis, sketch_frames).abs() <= 0.5
+  }
+}
+
 test "ungrouping a scaled, see-through group changes no frame, or the order of painting" (
   sketches: [Sketch; 5],
   pick: Pick,
