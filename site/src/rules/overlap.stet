@@ -38,7 +38,9 @@ fn patches_in(branch: [Layer], frame: Frame) -> List<Patch> {
     if level == 1 { child = at }
     poses.truncate(level)
     poses.push(poses[level - 1].holding(layer.pose_at(frame)))
-    if layer.kind != :group { patches.push(Patch { child, area: layer.area(poses[level]) }) }
+    if layer.kind != :group {
+      patches.push(Patch { child, area: layer.area(poses[level]) })
+    }
   }
 
   patches

@@ -183,7 +183,7 @@ fn is_still(scene: Scene, ids: [Id]) -> Bool {
   every frame in 1..=scene.length() { scene.pose_through(ids, frame) == first }
 }
 
-// Wraps a layer in a new group of its own size, and returns that group's id.
+// Wraps a layer in a new group of its own size, where it ends up, and returns that group's id.
 pub fn group(edit scene: Scene, id: Id, playhead: Frame) -> Id {
   claim if fails { identical(scene, old scene) } else { scene.parent(id) == result }
   claim every other: Id {
@@ -192,7 +192,7 @@ pub fn group(edit scene: Scene, id: Id, playhead: Frame) -> Id {
 
   layer = scene.layer(id) else fail gone
   look = Look { width: layer.look.width, height: layer.look.height }
-  (x, y) = (layer.x.value_at(playhead).round(), layer.y.value_at(playhead).round())
+  (x, y) = (layer.x.value_at(last_frame).round(), layer.y.value_at(last_frame).round())
 
   var changed = scene
   wrapper = changed.add(Layer(:group, scene.unused_name("Group"), x, y, look), scene.place(id))

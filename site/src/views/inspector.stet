@@ -49,7 +49,11 @@ view ParentField(id: Id) {
 
   <label>
     "Parent"
-    <select value={@parent} on.change={arranging.try_parent(id, value)} on.blur={document.end_trial()}>
+    <select
+      value={@parent}
+      on.change={arranging.try_parent(id, value)}
+      on.blur={document.end_trial()}
+    >
       <option value="">"The stage"</option>
       for choice in @choices {
         <option value={choice.id}>{document.scene.describe(choice)}</option>
