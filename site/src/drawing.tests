@@ -115,3 +115,18 @@ test "every kind of layer has a shortcut that makes one" {
 
   expect Kind.all.filter(kind => not made.has(kind)) == []
 }
+
+test "three new boxes, and one that's drawn on them, can all be seen" {
+  tab = open_tab("/")
+  tab.store(:unsent, "scene", `{"frames": 60, "layers": []}`)
+  for _ in 0..3 { tab.press("shift+b") }
+  tab.click("Box")
+  sweep(tab, stage(), (388.0, 240.0), (412.0, 260.0))
+  expect is_inside(tab, "Box 4", "Box 3")
+
+  shapes = List.filled_by(4, i => css("[data-layer='Box {i + 1}'] > rect"))
+  for i in 1..4 {
+    expect tab.attribute(shapes[i], "fill") != tab.attribute(shapes[i - 1], "fill")
+    expect tab.bounding_box(shapes[i]).width < 0.8 * tab.bounding_box(shapes[i - 1]).width
+  }
+}
