@@ -1,3 +1,4 @@
+import colors
 import ./regroup
 import ./scene { box, outline }
 import ./track { Track, pinned, track_of }
@@ -47,4 +48,55 @@ test "a layer that a tiny parent has taken past the fields' limits doesn't jump 
   regroup.reparent(edit scene, chip, Place { parent: speck }, 0)
   slide(edit scene, chip, Point { x: -5.0, y: 0.0 }, 0)
   expect scene.area_at(chip, 0)?.x.round() == 395.0
+}
+
+type Wide = Int where 1 <= it <= 200
+type Zoom = Int where 10 <= it <= 400
+
+// `color` is none for that of a new box.
+data Host { width: Wide, height: Wide, color: (u8, u8, u8)? }
+
+// The host's id is 1.
+fn Host.scene(self) -> Scene {
+  var look = Look { ..usual_look(:box), width: @width, height: @height }
+  if @color is some((red, green, blue)) { look.color = colors.rgb(red, green, blue) }
+  var scene = Scene()
+  scene.add(Layer { ..box("host", x: 30.0), look })
+  scene
+}
+
+fn stands_out(scene: Scene, id: Id, host: Id) -> Bool {
+  a = scene.layer(id)?.look.color else return false
+  b = scene.layer(host)?.look.color else return false
+  channels = [(a.red(), b.red()), (a.green(), b.green()), (a.blue(), b.blue())]
+  channels.any(((own, other)) => (Int(own) - other).abs() >= 40)
+}
+
+fn leaves_showing(scene: Scene, id: Id, host: Id) -> Bool {
+  (some(front), some(back)) = (scene.area_at(id, 0), scene.area_at(host, 0)) else return false
+  not (front.has(back.corner()) and front.has(back.far_corner()))
+}
+
+test "a box that's drawn on any box stands out from it" (host: Host) {
+  var scene = host.scene()
+  id = draw(edit scene, :box, try scene.area_at(1, 0), 0)
+  expect scene.parent(id) == 1 and stands_out(scene, id, 1)
+}
+
+test "a box that's added in any box, even by way of a group, stands out and leaves it showing" (
+  host: Host,
+  between: (Wide, Zoom, i8)?,
+) {
+  var scene = host.scene()
+  var outer: Id = 1, parent: Id = 1
+  if between is some((side, zoom, x)) {
+    group = Layer(:group, "group", F64(x), 0.0, Look { width: side, height: side })
+    parent = scene.add(Layer { ..group, scale: Track(F64(zoom)) }, Place { parent })
+  }
+
+  for _ in 0..14 {
+    id = add_centered(edit scene, :box, copy scene.layer(parent))
+    expect stands_out(scene, id, outer) and leaves_showing(scene, id, outer)
+    (outer, parent) = (id, id)
+  }
 }
