@@ -24,6 +24,8 @@ pub fn Area.has(self, point: Point) -> Bool {
   @x <= point.x <= @x + @width and @y <= point.y <= @y + @height
 }
 
+pub fn Area.covers(self, other: Area) -> Bool { @has(other.corner()) and @has(other.far_corner()) }
+
 // Edges that only touch don't overlap, even after rounding.
 pub fn Area.overlaps(self, other: Area) -> Bool {
   min(@x + @width, other.x + other.width) - max(@x, other.x) > 1e-6

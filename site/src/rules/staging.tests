@@ -58,7 +58,7 @@ data Host { width: Wide, height: Wide, color: (u8, u8, u8)? }
 
 // The host's id is 1.
 fn Host.scene(self) -> Scene {
-  var look = Look { ..usual_look(:box), width: @width, height: @height }
+  var look = Look { width: @width, height: @height, color: box_colors[0] }
   if @color is some((red, green, blue)) { look.color = colors.rgb(red, green, blue) }
   var scene = Scene()
   scene.add(Layer { ..box("host", x: 30.0), look })
@@ -95,8 +95,14 @@ test "a box that's added in any box, even by way of a group, stands out and leav
   }
 
   for _ in 0..14 {
-    id = add_centered(edit scene, :box, copy scene.layer(parent))
+    id = add_centered(edit scene, :box, copy scene.layer(parent), 0)
     expect stands_out(scene, id, outer) and leaves_showing(scene, id, outer)
     (outer, parent) = (id, id)
   }
+}
+
+test "a box also stands out from one that it lies on but isn't in" {
+  var scene = Host { width: 100, height: 100, color: none }.scene()
+  id = draw(edit scene, :box, Area { x: 80.0, y: 20.0, width: 60.0, height: 20.0 }, 0)
+  expect scene.parent(id) is none and stands_out(scene, id, 1)
 }

@@ -11,7 +11,7 @@ import ./selection
 // This is the keyboard's way to draw.
 pub fn add(kind: Kind) {
   is_added = document.change(
-    scene => selection.select(staging.add_centered(edit scene, kind, selection.layer))
+    scene => selection.select(staging.add_centered(edit scene, kind, selection.layer, playback.frame))
   )
   if is_added and kind == :text { Window.focus("words") }
 }
