@@ -21,7 +21,7 @@ test "the table shows each move, and is copied in the order that it's sorted" {
   tab.click("Copy for a spreadsheet")
   cells = clipboard_text.read(try tab.copied())[1]
   expect cells
-    == ["Send button", "Opacity", "0%", "100%", "400", "150", "cubic-bezier(0.22, 1, 0.36, 1)"]
+    == ["Send button", "Opacity", "0", "100", "%", "400", "150", "cubic-bezier(0.22, 1, 0.36, 1)"]
 }
 
 test "a split move is handed off as its two halves" {

@@ -54,6 +54,7 @@ pub data Row {
   property: Text,
   from: Text,
   to: Text,
+  unit: Text,
   delay: Int,
   duration: Int,
   easing: Text,
@@ -109,8 +110,9 @@ fn row_of(layer: Id, title: Str, property: Property, step: Step) -> Row {
     id: "{layer} {property.name} {step.start}",
     layer: title,
     property: property.label,
-    from: "{short(step.from)}{property.unit}",
-    to: "{short(step.to)}{property.unit}",
+    from: short(step.from),
+    to: short(step.to),
+    unit: property.unit,
     delay: milliseconds(step.start),
     // Both ends are rounded first, so that a move ends just when the next one begins.
     duration: milliseconds(step.end) - milliseconds(step.start),
@@ -118,16 +120,16 @@ fn row_of(layer: Id, title: Str, property: Property, step: Step) -> Row {
   }
 }
 
-const headings: List<Text> = [
-  "Layer", "Property", "From", "To", "Delay (ms)", "Duration (ms)", "Easing",
-]
-
-fn Row.cells(self) -> List<Text> {
-  [@layer, @property, @from, @to, "{@delay}", "{@duration}", @easing]
-}
-
 pub fn as_markdown(table: [Row]) -> Text {
-  lines = [headings, headings.map(_ => "---")] + table.map(row => row.cells())
+  headings: List<Text> = [
+    "Layer", "Property", "From", "To", "Delay (ms)", "Duration (ms)", "Easing",
+  ]
+  var lines: List<List<Text>> = [headings, headings.map(_ => "---")]
+  for row in table {
+    (from, to) = (row.from + row.unit, row.to + row.unit)
+    lines.push([row.layer, row.property, from, to, "{row.delay}", "{row.duration}", row.easing])
+  }
+
   lines.map(cells => "| {cells.map(cell => escaped(cell)).join(" | ")} |").join("\n")
 }
 
@@ -142,6 +144,16 @@ fn escaped(cell: Str) -> Text {
   text
 }
 
+// The unit has a column of its own, so that a spreadsheet takes From and To for numbers.
 pub fn as_spreadsheet(table: [Row]) -> Text {
-  clipboard_text.write([headings] + table.map(row => row.cells()))
+  var text = "Layer\tProperty\tFrom\tTo\tUnit\tDelay (ms)\tDuration (ms)\tEasing\r\n"
+  for row in table {
+    // Only the name can be a formula. Given a row with a minus or a %, `write` quotes every cell.
+    name =
+      clipboard_text.write([[row.layer]]).strip_suffix("\r\n") else panic("a row ends its line")
+    text.add("{name}\t{row.property}\t{row.from}\t{row.to}\t{row.unit}")
+    text.add("\t{row.delay}\t{row.duration}\t{row.easing}\r\n")
+  }
+
+  text
 }

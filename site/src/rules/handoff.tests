@@ -21,7 +21,17 @@ test "the table lists each move by when it begins, and no holds" {
     `| My \| card | Y | 100px | 108.5px | 500 | 100 | cubic-bezier(0.4, 0, 0.2, 1) |`,
   ]
   expect as_spreadsheet(rows(opening())).lines()[1]
-    == "My | card\tOpacity\t0%\t100%\t17\t16\tlinear"
+    == "My | card\tOpacity\t0\t100\t%\t17\t16\tlinear"
+}
+
+test "a spreadsheet gets bare numbers, but never a formula" {
+  (name, cell) = each(("A", "A"), ("=A1", `"'=A1"`), ("-A1", `"'-A1"`))
+  var scene = Scene()
+  scene.add(Layer { ..box(name), x: track_of([(0, -40.0), (30, 0.0)]) })
+  expect as_spreadsheet(rows(scene)).lines() == [
+    "Layer\tProperty\tFrom\tTo\tUnit\tDelay (ms)\tDuration (ms)\tEasing",
+    "{cell}\tX\t-40\t0\tpx\t0\t500\tlinear",
+  ]
 }
 
 pub fn sliding(name: Str) -> Layer { Layer { ..box(name), x: track_of([(0, 0.0), (6, 10.0)]) } }
@@ -69,6 +79,14 @@ test "any name reads the same in Markdown, on one line" (start: Text, end: List<
   row = try as_markdown(rows(scene)).cut_text("--- |\n| ").1
   cell = try row.strip_suffix(" | X | 0px | 10px | 0 | 100 | linear |")
   expect as_rendered(cell) == name.replace("\n", " ").replace("\r", " ")
+}
+
+test "any name stays in its own cell of a spreadsheet" (start: Text, end: List<Ascii>) {
+  name = start + end.map(byte => "{Char(byte)}").join("")
+  var scene = Scene()
+  scene.add(sliding(name))
+  cells: List<Text> = [name, "X", "0", "10", "px", "0", "100", "linear"]
+  expect clipboard_text.read(as_spreadsheet(rows(scene)))[1..] == [cells]
 }
 
 // Plays the steps as a browser would, from the numbers as they're written.
@@ -169,13 +187,21 @@ fn play(moves: [Copied], frame: F64) -> F64? {
   if row.property == "Opacity" { value.clamp(0.0, 100.0) } else { value }
 }
 
+// A spreadsheet's line as the Markdown has it, or none unless its From and To are bare numbers.
+fn with_units(line: Str) -> List<Text>? {
+  [layer, property, from, to, unit, delay, duration, easing] =
+    line.split('\t').list() else return none
+  if from.to_float() is none or to.to_float() is none { return none }
+  [layer, property, from + unit, to + unit, delay, duration, easing]
+}
+
 // The scene's layers need different names.
 fn expect_table_retraces(scene: Scene) {
   table = rows(scene)
   lines: List<List<Text>> = as_markdown(table)
     .lines()[2..]
     .map(line => line[2..line.size - 2].split_text(" | ").list().map(cell => cell))
-  expect clipboard_text.read(as_spreadsheet(table))[1..] == lines
+  expect as_spreadsheet(table).lines()[1..].filter_map(line => with_units(line)) == lines
   copied = lines.filter_map(cells => read_row(cells))
   expect copied.size == lines.size
 

@@ -45,6 +45,8 @@ pub view HandoffTable() {
           "property" => <span class="property tint-{row.property.lower_ascii()}">
             {row.property}
           </span>
+          "from" => "{row.from}{row.unit}"
+          "to" => "{row.to}{row.unit}"
           "delay" => "{row.delay} ms"
           "duration" => "{row.duration} ms"
           "easing" => <span class="curve">{row.easing}</span>
