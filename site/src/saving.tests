@@ -1,5 +1,5 @@
 import test_tabs { BrowserTab, TabStorageArea, css, open_tab }
-import ./helpers { drawn, enter, go_to, keyframes, transform_of }
+import ./helpers { drawn, enter, go_to, keyframes, saved_scene, selected, transform_of }
 
 with test_tabs
 
@@ -65,4 +65,81 @@ test "a change is saved where it outlasts a crash, and an older page's scene car
   expect tab.stored(:unsent, "scene") == `{"frames":120,"layers":[]}`
   tab.reload()
   expect tab.value("Length in frames") == "120"
+}
+
+const sheet_item = "Example: Action sheet, ready to stagger"
+
+fn is_asking(tab: BrowserTab) -> Bool { tab.is_visible("Replace this scene?") }
+
+test "work isn't replaced without asking, even after a reload, until it's saved as a file" {
+  tab = open_tab("/")
+  choose(tab, "New, empty scene")
+  expect not is_asking(tab) and tab.count(drawn("Dialog")) == 0
+  tab.press("shift+b")
+  tab.reload()
+  choose(tab, sheet_item)
+  expect is_asking(tab)
+  tab.click("Cancel")
+  expect tab.count(drawn("Box 1")) == 1
+
+  choose(tab, sheet_item)
+  tab.click("Replace")
+  expect tab.count(drawn("Box 1")) == 0 and tab.count(drawn("Sheet")) == 1
+  tab.click("Undo")
+  expect tab.count(drawn("Box 1")) == 1
+  choose(tab, "New, empty scene")
+  tab.click("Cancel")
+
+  choose(tab, "Save as a file")
+  choose(tab, "New, empty scene")
+  expect not is_asking(tab) and tab.count(drawn("Box 1")) == 0
+}
+
+type Start = empty | example | file
+
+fn start(tab: BrowserTab, way: Start) {
+  match way {
+    :empty => choose(tab, "New, empty scene")
+    :example => choose(tab, sheet_item)
+    :file => open_file(tab, `{"frames": 90, "layers": []}`)
+  }
+}
+
+test "every way to start over asks first, and Cancel or Escape changes nothing" {
+  set_time_limit(240s)
+  way = each(Start.all)
+  tab = open_tab("/")
+  enter(tab, "X", "7")
+  edited = saved_scene(tab)
+  for escapes in [false, true] {
+    start(tab, way)
+    expect is_asking(tab) and tab.is_focused("Cancel")
+    if escapes { tab.press("escape") } else { tab.click("Cancel") }
+    expect not is_asking(tab) and saved_scene(tab) == edited
+    expect selected(tab) == ["Dialog"] and tab.value("Frame") == "18"
+  }
+
+  start(tab, way)
+  tab.click("Replace")
+  expect tab.count(drawn("Dialog")) == 0
+  tab.reload()
+  choose(tab, "Example: Invite dialog")
+  expect not is_asking(tab) and tab.count(drawn("Dialog")) == 1
+}
+
+test "nothing is asked once a change is undone, or another tab has saved it as a file" {
+  (first, second) = (open_tab("/"), open_tab("/"))
+  enter(first, "X", "7")
+  if each(true, false) { first.click("Undo") } else { choose(second, "Save as a file") }
+  choose(first, sheet_item)
+  expect not is_asking(first) and first.count(drawn("Sheet")) == 1
+}
+
+test "a bad file is refused without asking, and leaves the work unsaved" {
+  tab = open_tab("/")
+  enter(tab, "X", "7")
+  open_file(tab, "nonsense")
+  expect tab.is_visible("That file isn't a scene that this page can open.") and not is_asking(tab)
+  choose(tab, sheet_item)
+  expect is_asking(tab)
 }

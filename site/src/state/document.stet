@@ -6,9 +6,11 @@ import ../rules/examples { Example }
 import ../rules/layer { Id, Layer }
 import ../rules/scene { Refusal, Scene }
 
+pub fn first_scene() -> Scene { Example.dialog.scene() }
+
 // Only the :unsent area outlasts a crash. Older versions of the page saved in :local, so a scene
 // there stands in until the first change.
-live older = storage.slot("scene", Example.dialog.scene())
+live older = storage.slot("scene", first_scene())
 live saved = storage.slot("scene", @older.value, area: :unsent, on.outside_change: forget_history())
 var history = History<Scene>.new(max_steps: 200)
 

@@ -1,16 +1,46 @@
 // Starting over, and scenes as files.
 import browser
+import codec
 import json
+import sha256
+import storage
+import widgets/dialog
 import widgets/toasts
 import ../rules/scene { Scene }
 import ./document
 import ./playback
 import ./selection
 
+// The scene as it was when last started, opened or saved as a file. A digest leaves the browser's
+// few megabytes to the scene itself.
+live kept_digest = storage.slot<Text>("kept scene", digest(document.first_scene()), area: :unsent)
+
+fn digest(scene: Scene) -> Text { codec.hex(sha256.sha256(json.encode(scene))) }
+
+pub fn has_unsaved_work() -> Bool { digest(document.scene) != @kept_digest.value }
+
+pub action start_from(next: Scene) {
+  queue if running
+
+  if has_unsaved_work() {
+    is_sure = await dialog.confirm(
+      "Replace this scene?",
+      detail: "It has changes that aren't saved in a file.",
+      accept: "Replace",
+      decline: "Cancel",
+      is_destructive: true,
+    )
+    if not is_sure { return }
+  }
+
+  replace_with(next)
+}
+
 // It's an ordinary change, so Undo brings the previous scene back.
-pub fn start_from(next: Scene) {
+pub fn replace_with(next: Scene) {
   previous = copy document.scene
   document.change(scene => scene = next)
+  @kept_digest.set(digest(document.scene))
   selection.select(selection.star_of(next))
   playback.go_to(if next.layers.is_empty() { 0 } else { playback.opening_frame })
   if previous != next {
@@ -20,6 +50,7 @@ pub fn start_from(next: Scene) {
 
 pub fn download() {
   Files.download(File([json.encode(document.scene)], "motion.json"))
+  @kept_digest.set(digest(document.scene))
 }
 
 pub action open(file: File) {
