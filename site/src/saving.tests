@@ -1,5 +1,9 @@
+import json
 import test_tabs { BrowserTab, TabStorageArea, css, open_tab }
-import ./helpers { drawn, enter, go_to, keyframes, saved_scene, selected, transform_of }
+import ./helpers {
+  drawn, enter, go_to, keyframes, saved_scene, select, selected, sweep, transform_of,
+}
+import ./rules/scene { chain }
 
 with test_tabs
 
@@ -142,4 +146,51 @@ test "a bad file is refused without asking, and leaves the work unsaved" {
   expect tab.is_visible("That file isn't a scene that this page can open.") and not is_asking(tab)
   choose(tab, sheet_item)
   expect is_asking(tab)
+}
+
+const too_deep = "Layers can nest at most 100 levels deep."
+
+type Deepening = add_box | add_label | draw | group
+
+test "a file of 100 levels is drawn, and nothing can make it deeper" {
+  set_time_limit(240s)
+  tab = open_tab("/")
+  open_file(tab, json.encode(chain(100)))
+  expect tab.is_visible(css("[data-layer='Level 100'] > rect"))
+  sweep(tab, css("#stage"), (50.0, 20.0), (50.0, 20.0))
+  expect tab.value("Box name") == "Level 100"
+  match each(Deepening.all) {
+    :add_box => tab.press("shift+b")
+    :add_label => tab.press("shift+t")
+    :draw => {
+      tab.press("b")
+      sweep(tab, css("#stage"), (30.0, 10.0), (60.0, 30.0))
+    }
+    :group => {
+      select(tab, "Level 1")
+      tab.click("Group")
+    }
+  }
+
+  expect tab.is_visible(too_deep) and saved_scene(tab) == chain(100)
+}
+
+test "a deeper file is refused without asking" {
+  tab = open_tab("/")
+  enter(tab, "X", "7")
+  edited = saved_scene(tab)
+  open_file(tab, json.encode(chain(each(101, 300))))
+  expect tab.is_visible("That file can't be opened. {too_deep}")
+  expect not is_asking(tab) and saved_scene(tab) == edited
+}
+
+test "a deeper scene that an older page saved still opens, and can be taken apart" {
+  set_time_limit(120s)
+  tab = open_tab("/")
+  tab.store(:unsent, "scene", json.encode(chain(101)))
+  tab.reload()
+  sweep(tab, css("#stage"), (50.0, 20.0), (50.0, 20.0))
+  expect tab.value("Box name") == "Level 101"
+  tab.type("Parent", "The stage")
+  expect saved_scene(tab)?.is_too_deep() == false
 }

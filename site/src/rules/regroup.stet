@@ -22,6 +22,7 @@ pub fn reparent(edit scene: Scene, id: Id, place: Place, playhead: Frame) {
   claim if fails { identical(scene, old scene) }
   claim if not (old scene).can_nest(id, place.parent) { fails }
   claim if is_plain_change(old scene, id, place.parent, playhead) { succeeds }
+  claim (old scene).is_too_deep() or not scene.is_too_deep()
 
   // The layer keeps its name and its look.
   claim if (old scene).layer(id) is some(was) { scene.layer(id) is some(now) and now.is_like(was) }
@@ -186,6 +187,7 @@ fn is_still(scene: Scene, ids: [Id]) -> Bool {
 // Wraps a layer in a new group of its own size, where it ends up, and returns that group's id.
 pub fn group(edit scene: Scene, id: Id, playhead: Frame) -> Id {
   claim if fails { identical(scene, old scene) } else { scene.parent(id) == result }
+  claim (old scene).is_too_deep() or not scene.is_too_deep()
   claim every other: Id {
     if (old scene).has(other) { scene.has(other) }
   }

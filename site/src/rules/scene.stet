@@ -8,6 +8,9 @@ pub const stage_width = 800.0
 pub const stage_height = 500.0
 pub const most_layers = 300
 
+// A layer on the stage is at level 1.
+pub const most_levels = 100
+
 // The layers are listed as an outline is, each followed by those inside it, so none can be inside
 // itself. That's also the order in which they're painted.
 pub type Scene { pub frames: FrameCount = 60, pub readonly layers: List<Layer> }
@@ -29,6 +32,7 @@ pub data Place { parent: Id? = none, before: Id? = none }
 pub data Refusal { reason: Text }
 
 pub const gone = Refusal { reason: "That layer is no longer there." }
+pub const too_deep = Refusal { reason: "Layers can nest at most {most_levels} levels deep." }
 
 pub fn Scene.new() -> Scene { Scene { layers: [] } }
 
@@ -36,6 +40,10 @@ pub fn Scene.new() -> Scene { Scene { layers: [] } }
 pub fn Scene.length(self) -> FrameCount { max(@frames, @key_frames().max() else 0) }
 
 pub fn Scene.key_frames(self) -> List<Frame> { @layers.flat_map(layer => layer.key_frames()) }
+
+// This isn't a claim on the type, since an older version may have saved a deeper scene in the
+// browser, and that has to go on opening.
+pub fn Scene.is_too_deep(self) -> Bool { @layers.any(layer => layer.depth >= most_levels) }
 
 pub fn Scene.position(self, id: Id) -> Size? {
   claim if result is some(at) { at < @layers.size and @layers[at].id == id }
@@ -200,6 +208,9 @@ pub fn Scene.change_layer(edit self, id: Id, change: fn(edit Layer)) {
 
 // Returns the id that the layer was given.
 pub fn Scene.add(edit self, layer: Layer, place: Place = Place {}) -> ignorable Id {
+  claim if fails { identical(self, old self) }
+  claim old @is_too_deep() or not @is_too_deep()
+
   id = @unused_ids(1)[0]
   @insert([Layer { ..layer, id }], place)
   id
@@ -207,6 +218,8 @@ pub fn Scene.add(edit self, layer: Layer, place: Place = Place {}) -> ignorable 
 
 // Puts a copy of a layer, with all that's in it, just after it. Returns the copy's id.
 pub fn Scene.duplicate(edit self, id: Id) -> Id {
+  claim old @is_too_deep() or not @is_too_deep()
+
   var copies = @branch(id) else fail gone
   ids = @unused_ids(copies.size)
   for i in 0..copies.size { copies[i].id = ids[i] }
@@ -239,14 +252,24 @@ pub fn Scene.remove(edit self, id: Id) {
   @layers.remove_range(at, @end_of(at))
 }
 
-// A layer can go on the stage, or into any layer that it doesn't hold.
+// A layer can go on the stage, or into any layer that it doesn't hold, if that's not too deep.
 pub spec fn Scene.can_nest(self, id: Id, parent: Id?) -> Bool {
-  @has(id) and if parent is some(outer) { @has(outer) and not @holds(id, outer) }
+  @position(id) is some(at)
+    and (if parent is some(outer) { @has(outer) and not @holds(id, outer) })
+    and every i, layer in @layers {
+      if encloses(@layers, at, i) { @level(parent) + layer.depth - @layers[at].depth < most_levels }
+    }
+}
+
+// The stage is at level 0.
+spec fn Scene.level(self, id: Id?) -> Int {
+  if id is some(own) and @position(own) is some(at) { @layers[at].depth + 1 } else { 0 }
 }
 
 // Moves a layer in the outline, and leaves its values alone. `regroup.reparent` converts them too.
 pub fn Scene.relocate(edit self, id: Id, place: Place) {
   claim succeeds == old @can_nest(id, place.parent)
+  claim old @is_too_deep() or not @is_too_deep()
   claim if fails { identical(self, old self) } else { @parent(id) == place.parent }
   claim @frames == old @frames
   claim every other: Id { @has(other) == old @has(other) }
@@ -334,7 +357,11 @@ fn Scene.insert(edit self, branch: [Layer], place: Place) {
 
   claim succeeds
     == (old @layers.size + branch.size <= most_layers
+      and (every layer in branch {
+        old @level(place.parent) + layer.depth - branch[0].depth < most_levels
+      })
       and if place.parent is some(outer) { old @has(outer) })
+  claim old @is_too_deep() or not @is_too_deep()
   claim @frames == old @frames
   claim if fails { identical(self, old self) } else { @parent(branch[0].id) == place.parent }
   claim every other: Id {
@@ -371,5 +398,6 @@ fn Scene.insert(edit self, branch: [Layer], place: Place) {
   next = @layers[start..end].find_where(layer => layer.id == place.before and layer.depth == depth)
   at = start + (next else end - start)
   indented = branch.map(layer => Layer { ..layer, depth: depth + layer.depth - branch[0].depth })
+  if indented.any(layer => layer.depth >= most_levels) { fail too_deep }
   @layers = @layers[..at] + indented + @layers[at..]
 }

@@ -53,6 +53,28 @@ test "a full scene refuses another layer" {
   expect scene.add(box("b")) fails Refusal { reason: "A scene has room for 300 layers." }
 }
 
+// Boxes that are each inside the last, even past the limit. A box's id is its level.
+pub fn chain(levels: Size) -> Scene {
+  Scene {
+    layers: List.filled_by(levels, i => Layer { ..box("Level {i + 1}"), id: i + 1, depth: i }),
+  }
+}
+
+test "a layer can be added or copied at level 100, and no deeper" {
+  var scene = chain(100)
+  expect scene.add(box("a"), Place { parent: 100 }) fails too_deep
+  _ = scene.duplicate(scene.add(box("a"), Place { parent: 99 }))
+  expect not scene.is_too_deep() and chain(101).is_too_deep()
+}
+
+test "a layer can't be moved to where what's inside it would be too deep" {
+  var scene = chain(100)
+  outer = scene.add(box("outer"))
+  scene.add(box("inner"), Place { parent: outer })
+  expect scene.relocate(outer, Place { parent: 99 }) fails too_deep
+  expect scene.relocate(outer, Place { parent: 98 }) succeeds
+}
+
 test "a scene lasts until its last keyframe" {
   var scene = nested()
   expect scene.length() == 60

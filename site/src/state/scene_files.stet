@@ -6,7 +6,7 @@ import sha256
 import storage
 import widgets/dialog
 import widgets/toasts
-import ../rules/scene { Scene }
+import ../rules/scene { Scene, too_deep }
 import ./document
 import ./playback
 import ./selection
@@ -57,9 +57,10 @@ pub action open(file: File) {
   queue if running
 
   text = await Files.read_text(file) else ""
-  if json.try_decode<Scene>(text) is some(scene) {
-    start_from(scene)
-  } else {
-    toasts.show("That file isn't a scene that this page can open.", kind: :error)
+  match json.try_decode<Scene>(text) {
+    none => toasts.show("That file isn't a scene that this page can open.", kind: :error)
+    some(scene) if scene.is_too_deep() =>
+      toasts.show("That file can't be opened. {too_deep.reason}", kind: :error)
+    some(scene) => start_from(scene)
   }
 }
