@@ -257,7 +257,9 @@ pub spec fn Scene.can_nest(self, id: Id, parent: Id?) -> Bool {
   @position(id) is some(at)
     and (if parent is some(outer) { @has(outer) and not @holds(id, outer) })
     and every i, layer in @layers {
-      if encloses(@layers, at, i) { @level(parent) + layer.depth - @layers[at].depth < most_levels }
+      if encloses(@layers, at, i) {
+        @level(parent) + layer.depth - @layers[at].depth < most_levels
+      }
     }
 }
 

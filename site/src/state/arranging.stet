@@ -11,7 +11,9 @@ import ./selection
 // This is the keyboard's way to draw.
 pub fn add(kind: Kind) {
   is_added = document.change(
-    scene => selection.select(staging.add_centered(edit scene, kind, selection.layer, playback.frame))
+    scene => selection.select(
+      staging.add_centered(edit scene, kind, selection.layer, playback.frame)
+    )
   )
   if is_added and kind == :text { Window.focus("words") }
 }

@@ -17,12 +17,10 @@ live kept_digest = storage.slot<Text>("kept scene", digest(document.first_scene(
 
 fn digest(scene: Scene) -> Text { codec.hex(sha256.sha256(json.encode(scene))) }
 
-pub fn has_unsaved_work() -> Bool { digest(document.scene) != @kept_digest.value }
-
 pub action start_from(next: Scene) {
   queue if running
 
-  if has_unsaved_work() {
+  if digest(document.scene) != @kept_digest.value {
     is_sure = await dialog.confirm(
       "Replace this scene?",
       detail: "It has changes that aren't saved in a file.",
@@ -37,7 +35,7 @@ pub action start_from(next: Scene) {
 }
 
 // It's an ordinary change, so Undo brings the previous scene back.
-pub fn replace_with(next: Scene) {
+fn replace_with(next: Scene) {
   previous = copy document.scene
   document.change(scene => scene = next)
   @kept_digest.set(digest(document.scene))
