@@ -83,8 +83,8 @@ fn room_in(scene: Scene, parent: Id?, frame: Frame) -> Area? {
   Area(pose.inward(whole.corner()), pose.inward(whole.far_corner()))
 }
 
-// The last two are so far apart that no color is like them both.
-const box_colors: List<Color> = [hex(0x9d92ff), hex(0xffc53d), hex(0x0b5d52)]
+// No color is like all three, and a new label can be read on each.
+const box_colors: List<Color> = [hex(0x9d92ff), hex(0xffc53d), hex(0x0a9b62)]
 
 // A new box is unlike the one that it's in. As far as it can be, it's also unlike the others that
 // it lies on, the foremost first.
@@ -106,7 +106,7 @@ fn color_for(scene: Scene, parent: Id?, area: Area, frame: Frame) -> Color {
 // Distance in Oklab is roughly what the eye sees, and from black to white is 1.
 fn are_alike(one: Color, other: Color) -> Bool {
   (a, b) = (one.to_oklab(), other.to_oklab())
-  (a.0 - b.0).hypot(a.1 - b.1).hypot(a.2 - b.2) < 0.2
+  (a.0 - b.0).hypot(a.1 - b.1).hypot(a.2 - b.2) < 0.17
 }
 
 table usual_look(kind: Kind) -> Look {

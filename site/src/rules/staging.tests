@@ -106,3 +106,10 @@ test "a box also stands out from one that it lies on but isn't in" {
   id = draw(edit scene, :box, Area { x: 80.0, y: 20.0, width: 60.0, height: 20.0 }, 0)
   expect scene.parent(id) is none and stands_out(scene, id, 1)
 }
+
+test "there's a color to stand out from any other" {
+  for rgb in 0..32 * 32 * 32 {
+    color = colors.rgb(u8(rgb / 1024 * 8), u8(rgb / 32 % 32 * 8), u8(rgb % 32 * 8))
+    expect box_colors.any(it => not are_alike(it, color))
+  }
+}
