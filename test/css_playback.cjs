@@ -83,14 +83,14 @@ function connect(browser) {
 }
 
 // Describes the first frame of each property on which what was played isn't what's shown.
-function differences(shown, played) {
+function differences(shown, played, layout) {
   return properties.flatMap((property, column) => {
     const ranges = played.map((reading) => reading[column]);
 
-    // The developer supplies where an element ends up, and any value that never changes.
-    const last = shown.at(-1)[column];
+    // The developer supplies where an element starts or ends, and any value that never changes.
+    const laidOut = shown.at(layout === "start" ? 0 : -1)[column];
     const isUnset = ranges.every(({ low, high }) => low === 100 && high === 100);
-    const base = property === "X" || property === "Y" ? last : isUnset ? last - 100 : 0;
+    const base = property === "X" || property === "Y" ? laidOut : isUnset ? laidOut - 100 : 0;
     const wanted = shown.map((values) => values[column] - base);
     const frame = wanted.findIndex(
       (value, at) => !(ranges[at].low - tolerance <= value && value <= ranges[at].high + tolerance),
@@ -104,21 +104,21 @@ function differences(shown, played) {
 async function check(cases, call) {
   const { targetId } = await call("Target.createTarget", { url: "about:blank" });
   const { sessionId } = await call("Target.attachToTarget", { targetId, flatten: true });
-  for (const { name, css, elements } of cases) {
+  for (const { name, layout, css, elements } of cases) {
     if (elements.length === 0) throw new Error(`Nothing moves in ${name}.`);
     for (const { class_name: className, shown } of elements) {
       const times = shown.map((_, frame) => (frame * 1000) / 60);
       const expression = `(${play})(...${JSON.stringify([css, className, times, slack])})`;
       const ran = await call("Runtime.evaluate", { expression, returnByValue: true }, sessionId);
       if (ran.exceptionDetails) throw new Error(ran.result.description);
-      for (const difference of differences(shown, ran.result.value)) {
-        console.error(`${name}, .${className}: ${difference}.`);
+      for (const difference of differences(shown, ran.result.value, layout)) {
+        console.error(`${name} from its ${layout}, .${className}: ${difference}.`);
         process.exitCode = 1;
       }
     }
   }
 
-  console.log(`Played ${cases.length} scenes.`);
+  console.log(`Played ${cases.length} stylesheets.`);
 }
 
 async function main() {

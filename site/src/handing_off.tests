@@ -1,6 +1,6 @@
 import test_tabs { css, open_tab }
 import extra/data_table/clipboard_text
-import ./helpers { go_to }
+import ./helpers { copied_css, go_to }
 
 with test_tabs
 
@@ -24,6 +24,14 @@ test "the table shows each move, and is copied in the order that it's sorted" {
     == ["Send button", "Opacity", "0", "100", "%", "400", "150", "cubic-bezier(0.22, 1, 0.36, 1)"]
 }
 
+test "Easing stands clear of Duration" {
+  tab = open_tab("/")
+  tab.click("Hand off")
+  duration = tab.bounding_boxes(css("tbody tr > :nth-child(6)"))[0]
+  easing = tab.bounding_boxes(css("tbody .curve"))[0]
+  expect easing.x - (duration.x + duration.width) >= 32.0
+}
+
 test "a split move is handed off as its two halves" {
   tab = open_tab("/")
   go_to(tab, 15)
@@ -39,8 +47,18 @@ test "a split move is handed off as its two halves" {
 test "the stylesheet has the same timing" {
   tab = open_tab("/")
   tab.click("CSS")
-  tab.click(css(".source button"))
-  expect (try tab.copied()).contains(
-    "row-3-x 400ms 250ms both,\n    row-3-opacity 200ms 250ms both;"
-  )
+  expect copied_css(tab).contains("row-3-x 400ms 250ms both,\n    row-3-opacity 200ms 250ms both;")
+}
+
+test "the stylesheet's layout can be chosen, and outlasts a look at another tab" {
+  tab = open_tab("/")
+  tab.click("CSS")
+  expect tab.attribute("Where it ends", "aria-pressed") == "true"
+  expect copied_css(tab).starts_with("/* Lay each element out where it ends up.")
+  tab.click("Where it starts")
+  tab.click("Timeline")
+  tab.click("CSS")
+  expect tab.attribute("Where it starts", "aria-pressed") == "true"
+  expect copied_css(tab).starts_with("/* Lay each element out where it starts.")
+  expect copied_css(tab).contains(`100% { translate: 0 -80px; }`) and tab.is_disabled("Undo")
 }

@@ -14,6 +14,11 @@ pub fn saved_scene(tab: BrowserTab) -> Scene? {
   json.try_decode<Scene>(try tab.stored(:unsent, "scene"))
 }
 
+pub fn copied_css(tab: BrowserTab) -> Text {
+  tab.click(css(".source button:not([aria-pressed])"))
+  tab.copied() else panic("the button copies")
+}
+
 pub fn drawn(name: Str) -> Text { css("[data-layer='{name}']") }
 
 // How a layer is drawn inside its parent.

@@ -5,17 +5,22 @@ import ./move { Frame, milliseconds }
 import ./numbers { short }
 import ./scene { Scene }
 
-const preface =
-  "/* Lay each element out where it ends up. Positions here are offsets from there. */"
+// Where a developer puts each element before animating it. A close needs `start`.
+pub table Layout | label: Str        | place: Str {
+  end            | "Where it ends"   | "where it ends up"
+  start          | "Where it starts" | "where it starts"
+}
 
 // One property's steps, played as one animation.
-data Animation { name: Text, property: Property, steps: List<Step> } where steps.size > 0
+data Animation { name: Text, property: Property, layout: Layout, steps: List<Step> }
+  where steps.size > 0
 
-pub fn write(scene: Scene) -> Text {
+pub fn write(scene: Scene, layout: Layout = :end) -> Text {
+  preface = "/* Lay each element out {layout.place}. Positions here are offsets from there. */"
   var blocks: List<Text> = [preface], taken = List<Text>()
   for at, title in titles(scene) {
     name = class_name(title, taken)
-    animations = animations_of(scene.layers[at], name)
+    animations = animations_of(scene.layers[at], name, layout)
     if animations.is_empty() { continue }
 
     // A class keeps only a title's ASCII letters and digits, which may not say whose it is.
@@ -47,11 +52,11 @@ fn class_name(layer_name: Str, taken: [Text]) -> Text {
   name
 }
 
-fn animations_of(layer: Layer, name: Str) -> List<Animation> {
+fn animations_of(layer: Layer, name: Str, layout: Layout) -> List<Animation> {
   Property.all.filter_map(property => {
     found = steps(layer.track(property), property)
     if found.is_empty() { return none }
-    Animation { name: "{name}-{property.name}", property, steps: found }
+    Animation { name: "{name}-{property.name}", property, layout, steps: found }
   })
 }
 
@@ -97,9 +102,10 @@ fn Animation.percent(self, frame: Frame) -> Text {
 }
 
 fn Animation.declaration(self, value: F64) -> Text {
+  offset = value - (if @layout == :start { @steps[0].from } else { @last().to })
   match @property {
-    :x => "translate: {short(value - @last().to)}px 0;"
-    :y => "translate: 0 {short(value - @last().to)}px;"
+    :x => "translate: {short(offset)}px 0;"
+    :y => "translate: 0 {short(offset)}px;"
     :scale | :opacity => "{@property.name}: {short(value / 100.0, places: 4)};"
   }
 }

@@ -5,7 +5,7 @@ import ./track { track_of }
 
 test "each animated property is one animation, with its holds" {
   expect write(opening())
-    == preface
+    == "/* Lay each element out where it ends up. Positions here are offsets from there. */"
       + "\n\n"
       + [
         `/* My | card */`,
@@ -27,6 +27,15 @@ test "each animated property is one animation, with its holds" {
         `  100% { opacity: 1; }`,
         `}`,
       ].join("\n")
+}
+
+test "positions can be offsets from where an element starts" {
+  lines = write(opening(), layout: :start).lines().map(line => "{line}")
+  expect lines[0]
+    == "/* Lay each element out where it starts. Positions here are offsets from there. */"
+  expect lines.filter_map(line => line.cut_text("translate: ").1?.cut(';').0)
+    == ["0 0px", "0 -16px", "0 -16px", "0 -7.5px"]
+  expect lines.has(`  100% { opacity: 1; }`)
 }
 
 test "moves across and down are added together" {

@@ -5,7 +5,7 @@ import extra/code_view
 import extra/data_table { column }
 import widgets/toasts
 import ../rules/handoff
-import ../rules/stylesheet
+import ../rules/stylesheet { Layout }
 import ../state/document
 
 pub view HandoffTable() {
@@ -57,12 +57,25 @@ pub view HandoffTable() {
   </div>
 }
 
+// This is outside the view, so that it outlasts a look at another tab.
+var layout = Layout.end
+
 pub view Stylesheet() {
   if handoff.rows(document.scene).is_empty() {
     <NothingYet/>
   } else {
     <div class="source">
-      <code_view.Code text={stylesheet.write(document.scene)} title="motion.css"/>
+      <header>
+        <span id="layout" class="muted">"Lay each element out"</span>
+        <div class="segmented" role="group" aria-labelledby="layout">
+          for choice in Layout.all {
+            <button class="small" aria-pressed={choice == @layout} on.click={@layout = choice}>
+              {choice.label}
+            </button>
+          }
+        </div>
+      </header>
+      <code_view.Code text={stylesheet.write(document.scene, layout: @layout)} title="motion.css"/>
     </div>
   }
 }
