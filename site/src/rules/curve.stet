@@ -48,6 +48,18 @@ pub fn Curve.rounded(self, places: Int) -> Curve {
   Curve(@x1.round_to(places), @y1.round_to(places), @x2.round_to(places), @y2.round_to(places))
 }
 
+// The curve that plays the same move backward.
+pub fn Curve.mirrored(self) -> Curve {
+  Curve(opposite(@x2), opposite(@y2), opposite(@x1), opposite(@y1))
+}
+
+// In floats 1 - 0.34 isn't quite 0.66, and a mirrored Overshoot has to equal Wind up. A handle with
+// many digits isn't rounded, since that would show where its curve is vertical.
+fn opposite(handle: F64) -> F64 {
+  exact = 1.0 - handle
+  if exact.is_near(exact.round_to(5), 1e-14) { exact.round_to(5) } else { exact }
+}
+
 pub fn Curve.numbers(self) -> Text {
   [@x1, @y1, @x2, @y2].map(n => short(n, places: 5)).join(", ")
 }

@@ -25,3 +25,10 @@ test "a curve is read with or without its name, if CSS would take it" {
   expect Curve.read(".4,0,.2,1") == Preset.standard.curve
   expect Curve.read(each("", "0, 0, 1", "1.2, 0, 1, 1", "0, x, 1, 1", "0, NaN, 1, 1")) is none
 }
+
+test "Overshoot and Wind up are each other's mirror, and any preset comes back" {
+  expect Preset.overshoot.curve.mirrored() == Preset.wind_up.curve
+  expect Preset.linear.curve.mirrored().css() == "linear"
+  curve = each(Preset.all).curve
+  expect curve.mirrored().mirrored() == curve
+}

@@ -82,6 +82,13 @@ pub fn Easing.joined(self, next: Easing) -> Easing {
   self
 }
 
+pub fn Easing.mirrored(self) -> Easing {
+  match self {
+    :curve(curve) => :curve(curve.mirrored())
+    :part(part) => :part(part.mirrored())
+  }
+}
+
 // The curve that was chosen, before any split.
 pub fn Easing.unsplit(self) -> Easing {
   if self is :part(part) { :curve(part.whole.curve) } else { self }

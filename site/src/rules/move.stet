@@ -59,6 +59,12 @@ pub fn Move.value_after(self, frames: Int) -> Amount {
   within(@from + @arc().value_at(F64(frames) / F64(@frames)), -1e6, 1e6)
 }
 
+// The same move, played backward.
+fn Move.mirrored(self) -> Move {
+  bounce = @bounce.map(it => Bounce { x1: -it.x2, y1: it.y2, x2: -it.x1, y2: it.y1 })
+  Move { from: @to, to: @from, frames: @frames, curve: @curve.mirrored(), bounce }
+}
+
 fn Move.is_hold(self) -> Bool { @from == @to and @bounce is none }
 
 fn Move.arc(self) -> Arc {
@@ -96,6 +102,12 @@ pub fn Part.stretched(self, from: Amount, to: Amount, frames: FrameCount) -> Mov
   if @is_whole() { return Move { ..@whole, from, to, frames } }
   curve = @curve().tamed()
   Move { from, to, frames, curve, bounce: bounce_beyond(@arc(), curve) }
+}
+
+// The same frames, played backward. A file may have a part that runs on after its move has ended.
+pub fn Part.mirrored(self) -> Part {
+  frames = @whole.frames
+  Part { whole: @whole.mirrored(), start: max(frames - @end, 0), end: max(frames - @start, 0) }
 }
 
 fn Part.is_whole(self) -> Bool { @start == 0 and @end == @whole.frames }

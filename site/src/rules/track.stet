@@ -196,6 +196,27 @@ pub fn Track.shifted(self, frames: [Frame], by: Shift) -> Track? {
   with_keys(@still, keys)
 }
 
+// The same motion played backward, in which `first` and `last` change places.
+pub fn Track.mirrored(self, first: Frame, last: Frame) -> Track {
+  require every key in @keys { first <= key.frame <= last }
+
+  claim result.keys.size == @keys.size
+  claim every i, key in @keys {
+    image = result.keys[@keys.size - 1 - i]
+    image.frame == first + last - key.frame and identical(image.value, key.value)
+  }
+
+  keys = List.filled_by(@keys.size, i => {
+    at = @keys.size - 1 - i
+
+    // A move's easing goes to its other end. The last keyframe's is only there for a later move.
+    easing = if at > 0 { @keys[at - 1].easing.mirrored() } else { @keys[i].easing }
+    Keyframe { frame: first + last - @keys[at].frame, value: @keys[at].value, easing }
+  })
+
+  Track { still: @still, keys }
+}
+
 // Whether this frame isn't partway between two keyframes.
 pub spec fn Track.is_settled(self, frame: Frame) -> Bool {
   @has_key(frame) or @passed_by(frame) == 0 or @passed_by(frame) == @keys.size

@@ -227,3 +227,42 @@ test "edited halves make the same motion in other units, and after they're saved
     expect after.value_at(frame).is_near(before.value_at(frame) * 0.3 + 70.1, 1e-6)
   }
 }
+
+test "a mirrored track shows its frames in the opposite order, however it's split and edited" (
+  curve: Curve,
+  distance: i8,
+  cut: Cut,
+  tweaks: [Tweak; 6],
+) {
+  for done in 0..=tweaks.size {
+    before = tweaked(curve, distance, cut, tweaks[..done])
+    after = before.mirrored(0, 40)
+    again = after.mirrored(0, 40)
+    expect pinned(again) == pinned(before)
+
+    // Where a curve is vertical, rounding in its time shows in its value.
+    for frame in 0..=40 {
+      expect after.value_at(40 - frame).is_near(before.value_at(frame), 0.1)
+      expect again.value_at(frame).is_near(before.value_at(frame), 0.1)
+    }
+  }
+}
+
+test "an edited half that's mirrored twice is just as it was" {
+  var track = split_overshoot()
+  track.set_value(30, 401.0)
+  expect track.mirrored(0, 30).value_at(13).round_to(1) == 440.2
+  expect track.mirrored(0, 30).mirrored(0, 30) == track
+}
+
+test "mirroring doesn't round the handles of an edited half that's vertical" {
+  before = tweaked(Curve(1.0, -4.0, 0.0, 10.0), -87, 1, [:nudge(1, 1), :split(2)])
+  expect before.mirrored(0, 40).value_at(25).is_near(before.value_at(15), 0.05)
+}
+
+test "a part that a file has run past its move can be mirrored" {
+  text = json.encode(split_overshoot()).replace(`"end":30`, `"end":90`)
+  track = json.decode<Track>(text)
+  expect track != split_overshoot()
+  expect track.mirrored(0, 30).value_at(13).is_near(track.value_at(17), 1e-6)
+}
