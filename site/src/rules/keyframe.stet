@@ -28,6 +28,14 @@ pub fn Keyframe.part_until(self, next: Keyframe) -> Part {
   Part { whole, start: 0, end: frames }
 }
 
+// An easing that plays the same until the next keyframe, but is no longer part of a longer move.
+pub fn Keyframe.detached(self, next: Keyframe) -> Easing {
+  require @frame < next.frame
+
+  frames = next.frame - @frame
+  :part(Part { whole: @part_until(next).stretched(@value, next.value, frames), start: 0, end: frames })
+}
+
 fn joins(part: Part, from: Keyframe, to: Keyframe) -> Bool {
   part.end - part.start == to.frame - from.frame
     and is_same(part.whole.value_after(part.start), from.value)

@@ -65,14 +65,28 @@ pub fn Track.value_at(self, frame: Frame) -> Amount {
   key.part_until(next).value_after(frame - key.frame)
 }
 
+// Whether the keyframe at this position only splits a move, so that neither half has been edited.
+pub fn Track.is_split(self, at: Int) -> Bool {
+  0 < at < @keys.size - 1
+    and @keys[at - 1].part_until(@keys[at]).leads_to(@keys[at].part_until(@keys[at + 1]))
+}
+
+// The same motion, without the keyframes that only split a move.
+pub fn Track.unsplit(self) -> Track {
+  var track = copy self
+  for at, key in @keys {
+    if @is_split(at) { track.remove_key(key.frame) }
+  }
+
+  track
+}
+
 // The highest value at which a move starts or stops. A keyframe that only splits a move doesn't
 // count, since it may be partway through an overshoot.
 pub fn Track.highest_stop(self) -> Amount {
   var stops = List<Amount>()
   for at, key in @keys {
-    is_split = 0 < at < @keys.size - 1
-      and @keys[at - 1].part_until(key).leads_to(key.part_until(@keys[at + 1]))
-    if not is_split { stops.push(key.value) }
+    if not @is_split(at) { stops.push(key.value) }
   }
 
   stops.max() else @still
@@ -194,6 +208,23 @@ pub fn Track.shifted(self, frames: [Frame], by: Shift) -> Track? {
   }
 
   with_keys(@still, keys)
+}
+
+// Puts each keyframe on the frame that's listed for it, where it splits no move. Returns none unless
+// those frames rise.
+pub fn Track.placed(self, frames: [Frame]) -> Track? {
+  require frames.size == @keys.size
+
+  if any i in 1..frames.size { frames[i - 1] >= frames[i] } { return none }
+  keys = List.filled_by(frames.size, i => Keyframe { ..@keys[i], frame: frames[i] })
+  var track = Track { still: @still, keys }
+
+  // Halves that were retimed by hand may be back at their first lengths, but they're still edited.
+  for at in 1..frames.size - 1 {
+    if track.is_split(at) { track.keys[at].easing = track.keys[at].detached(track.keys[at + 1]) }
+  }
+
+  track
 }
 
 // The same motion played backward, in which `first` and `last` change places.

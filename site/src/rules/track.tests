@@ -122,14 +122,14 @@ test "a split overshoot keeps its bounce when it's made longer" {
 }
 
 // Which keyframe is meant, counting round again if there are fewer.
-type Nth = Int where 0 <= it <= 7
+pub type Nth = Int where 0 <= it <= 7
 
 // A nudge is in fiftieths of a pixel, and `level` gives a keyframe the value of the one before it.
-type Tweak = split(Early) | nudge(Nth, i16) | level(Nth) | retime(Nth, Early)
-type Cut = Int where 1 <= it <= 29
+pub type Tweak = split(Early) | nudge(Nth, i16) | level(Nth) | retime(Nth, Early)
+pub type Cut = Int where 1 <= it <= 29
 
 // A move that's split and then edited, so that all of its moves are halves.
-fn tweaked(curve: Curve, distance: i8, cut: Cut, tweaks: [Tweak]) -> Track {
+pub fn tweaked(curve: Curve, distance: i8, cut: Cut, tweaks: [Tweak]) -> Track {
   var track = track_of([(0, -40.0)], curve: curve)
   track.set_value(30, F64(distance) * 4.0 - 40.0)
   track.add_key(cut)
