@@ -2,6 +2,7 @@
 import ./cover { Cover }
 import ./handoff { titles }
 import ./layer { Id, Layer, Property }
+import ./lists { Rank, ranks }
 import ./move { Frame, frames_per_second }
 import ./scene { Refusal, Scene }
 import ./warp { Misfit, Warp }
@@ -48,9 +49,11 @@ fn frames_in(field: Str, typed: Str) -> F64 {
 pub fn Pace.apply(self, edit scene: Scene) {
   layers = @cover.layers(scene)
   (first, last) = @cover.span(layers) else fail no_keyframes
-  warp = Warp { first, last, start: @start, duration: @duration, is_reversed: @is_reversed }
+  ranked = ranks(scene, layers, @cover.properties())
   var changed = scene
   for layer in layers {
+    rank = ranked.get(layer.id) else Rank {}
+    warp = Warp { first, last, start: @start, duration: @duration, is_reversed: @is_reversed, rank }
     for property in @cover.properties() {
       track = warp.apply(layer.track(property)) catch misfit {
         fail refusal(misfit, scene, layer.id, property)

@@ -91,6 +91,8 @@ test "a refusal gives its reason" {
     expect reason(example, "0", typed) == "Duration has to be a number of milliseconds."
   }
 
+  expect reason(example, "0", "33")
+    == "Send button would have two Opacity keyframes on the same frame."
   expect reason(Scene(), "0", "800") == "There are no keyframes to pace."
   expect reason(alone(box("A")), "0", "800") == "There are no keyframes to pace."
 }
@@ -108,4 +110,54 @@ test "keyframes that are all on one frame go to Start, whatever Duration says" {
   scene = alone(Layer { ..box("A"), x: track_of([(0, 5.0)]) })
   expect paced(scene, "250", each("0", "soon", "900")).key_frames() == [15]
   expect paced(scene, "0", "0", is_reversed: true) == scene
+}
+
+test "the example at twice the speed keeps its rows even" {
+  scene = paced(Example.dialog.scene(), "0", "400")
+  expect named(scene, "Dialog").y.frames() == [0, 15]
+  expect named(scene, "Send button").opacity.frames() == [12, 17]
+  for i, begin in [5, 7, 9, 11] {
+    row = named(scene, "Row {i + 1}")
+    expect row.x.frames() == [begin, begin + 12] and row.opacity.frames() == [begin, begin + 6]
+  }
+
+  expect row_starts(paced(Example.dialog.scene(), "0", "400", is_reversed: true)) == [9, 7, 5, 3]
+}
+
+// Sibling boxes that each fade in over 12 frames.
+pub fn fading(begins: [Frame]) -> Scene {
+  var scene = Scene()
+  for i, begin in begins {
+    opacity = track_of([(begin, 0.0), (begin + 12, 100.0)])
+    scene.add(Layer { ..box("Box {i + 1}"), opacity }) catch _ { panic("there's room") }
+  }
+
+  scene
+}
+
+fn begins_of(scene: Scene) -> List<Frame> { scene.layers.map(layer => layer.key_frames()[0]) }
+
+test "a list stays even though its total differs, whether or not an item is split" {
+  var list = fading([0, 3, 6, 9, 12, 15, 18, 21, 24, 27])
+  is_split = each(false, true)
+  if is_split { list.change_layer(3, it => it.opacity.add_key(11)) }
+  for i, layer in paced(list, "0", "333").layers {
+    expect layer.key_frames() == if is_split and i == 2 { [4, 7, 10] } else { [2 * i, 2 * i + 6] }
+  }
+}
+
+test "siblings that aren't evenly spaced are no list" {
+  scene = paced(fading([0, 3, 6, 9, 12, 15, 18, 21, 24, 28]), "0", "333")
+  expect begins_of(scene) == [0, 2, 3, 5, 6, 8, 9, 11, 12, 14]
+}
+
+test "items may begin together, and a gap is never less than a frame" {
+  expect begins_of(paced(fading([2, 1, 0, 0, 1, 2]), "0", "50")) == [2, 1, 0, 0, 1, 2]
+  expect begins_of(paced(fading([1, 0, 0, 1]), "0", "50")) == [0, 0, 0, 0]
+}
+
+test "it's the list's real end that has to be within ten seconds" {
+  list = fading([0, 3, 6, 9, 12, 15, 18, 21, 24, 27])
+  expect reason(list, "9650", "333") == too_late.reason
+  expect paced(list, "9300", "733").key_frames().max() == 599
 }

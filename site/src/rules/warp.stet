@@ -1,12 +1,14 @@
 // Pacing one track.
+import ./lists { Rank }
 import ./move { Frame, last_frame }
 import ./track { Track }
 
 // Why a track can't be paced.
 pub type Misfit = too_late | crowded
 
-// Sends the frames from `first` to `last` to those that begin at `start` and last for `duration`.
-pub data Warp { first: Frame, last: Frame, start: Frame, duration: u32, is_reversed: Bool = false }
+// Sends the frames from `first` to `last` to those that begin at `start` and last for `duration`. A
+// layer that's in no list has the default rank.
+pub data Warp { first: Frame, last: Frame, start: Frame, duration: u32, is_reversed: Bool = false, rank: Rank = Rank {} }
 
 // A number of frames, in proportion and to the nearest, with a half rounding up.
 fn Warp.scaled(self, frames: Int) -> Int {
@@ -14,8 +16,12 @@ fn Warp.scaled(self, frames: Int) -> Int {
   if span <= 0 { 0 } else { (2 * frames * @duration + span) / (2 * span) }
 }
 
-// Where a frame goes once any reversing has been done.
-fn Warp.stretched(self, frame: Int) -> Int { @start + @scaled(frame - @first) }
+// Where a frame goes once any reversing has been done. An item of a list takes the earliest item's
+// frames, and waits for as many gaps as it did.
+fn Warp.stretched(self, frame: Int) -> Int {
+  turn = if @is_reversed { @rank.from_last } else { @rank.from_first }
+  @start + @scaled(frame - turn * @rank.gap - @first) + turn * max(@scaled(@rank.gap), 1)
+}
 
 pub fn Warp.send(self, frame: Frame) -> Int {
   @stretched(if @is_reversed { @first + @last - frame } else { frame })
