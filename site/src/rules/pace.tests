@@ -1,6 +1,7 @@
 import ./examples { Example }
 import ./handoff { rows }
 import ./scene { Place, box }
+import ./sketches { Reworks, Sketch, reworked, scene_of }
 import ./track { split_overshoot, track_of }
 
 fn named(scene: Scene, name: Str) -> Layer {
@@ -160,4 +161,31 @@ test "it's the list's real end that has to be within ten seconds" {
   list = fading([0, 3, 6, 9, 12, 15, 18, 21, 24, 27])
   expect reason(list, "9650", "333") == too_late.reason
   expect paced(list, "9300", "733").key_frames().max() == 599
+}
+
+test "any scene reversed shows its frames in the opposite order, and comes back" (
+  sketches: [Sketch; 5],
+  reworks: Reworks,
+) {
+  scene = reworked(scene_of(sketches, (_, _) => true), reworks)
+  (first, last) = (try scene.key_frames().min(), try scene.key_frames().max())
+  pace = Pace { cover: :everything, start: first, duration: u32(last - first), is_reversed: true }
+  var back = copy scene
+  pace.apply(edit back)
+  var again = copy back
+  pace.apply(edit again)
+
+  for at, layer in scene.layers {
+    for property in Property.all {
+      (was, now) = (layer.track(property), again.layers[at].track(property))
+      expect now.frames() == was.frames() and now.unsplit().frames() == was.unsplit().frames()
+
+      // Where a curve is vertical, rounding in its time shows in its value.
+      for frame in first..=last {
+        mirror = back.layers[at].track(property).value_at(first + last - frame)
+        expect mirror.is_near(was.value_at(frame), 0.1)
+        expect now.value_at(frame).is_near(was.value_at(frame), 0.1)
+      }
+    }
+  }
 }

@@ -3,6 +3,7 @@ import json
 import ./curve { Curve }
 import ./examples { Example }
 import ./layer { Id, Property }
+import ./pace { Pace }
 import ./regroup
 import ./retime { Pin }
 import ./scene { Place, Scene }
@@ -23,6 +24,7 @@ type Edit =
   | shift(Property, Nudge)
   | reparent(Pick?)
   | stagger(Gap, Order)
+  | pace(u8, Bool)
   | group
   | ungroup
   | duplicate
@@ -38,6 +40,8 @@ fn apply(edit scene: Scene, change: Edit, id: Id, frame: Early) {
     :shift(property, by) => _ = retime.shift(edit scene, [Pin { layer: id, property, frame }], by)
     :reparent(parent) => regroup.reparent(edit scene, id, Place { parent }, frame)
     :stagger(gap, order) => Stagger { model: id, gap, order }.apply(edit scene)
+    :pace(duration, is_reversed) =>
+      Pace { cover: :branch(id), start: frame, duration, is_reversed }.apply(edit scene)
     :group => _ = regroup.group(edit scene, id, frame)
     :ungroup => regroup.ungroup(edit scene, id, frame)
     :duplicate => _ = scene.duplicate(id)
