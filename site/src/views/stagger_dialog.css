@@ -1,25 +1,1 @@
 .pair { display: grid; grid-template-columns: 1fr 1fr; gap: 10px }
-
-ul {
-  display: grid;
-  gap: 6px;
-  max-height: 190px;
-  margin: 0;
-  padding: 12px;
-  overflow-y: auto;
-  border-radius: var(--radius);
-  background: var(--well);
-}
-
-li { display: grid; grid-template-columns: 6rem 1fr 4rem; align-items: center; gap: 8px; margin: 0 }
-li span { overflow: hidden; text-overflow: ellipsis; white-space: nowrap }
-
-.bar {
-  min-width: 8px;
-  height: 8px;
-  border-radius: 4px;
-  background: var(--selection);
-  transition: margin 0.15s, width 0.15s;
-}
-
-.delay { color: var(--muted-foreground); font: 12px var(--mono); text-align: right }

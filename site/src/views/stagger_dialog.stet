@@ -5,6 +5,7 @@ import ../rules/stagger { Cue, Order, Rest, Stagger, models, suggest_model }
 import ../state/document
 import ../state/playback
 import ../state/selection
+import ./bars { Bar, Bars }
 
 pub view StaggerDialog(on.close) {
   <Dialog class="stagger" aria-label="Stagger a list" on.close={on.close()}>
@@ -59,7 +60,7 @@ view Settings(suggested: Id, on.close) {
         </select>
       </label>
     </div>
-    <Preview cues={@cues}/>
+    <Bars aria-label="When each item begins" bars={@cues.map(bar_for)}/>
     <p class="hint">
       "This replaces their keyframes for {@properties.map(it => it.label).join(", ")}."
     </p>
@@ -70,22 +71,7 @@ view Settings(suggested: Id, on.close) {
   </form>
 }
 
-view Preview(cues: List<Cue>) {
-  live length = F64(max(1, cues.map(cue => cue.end).max() else 1))
-
-  <ul aria-label="When each item begins">
-    for cue in cues key cue.item.id {
-      <li>
-        <span>{cue.item.name}</span>
-        <div>
-          <div
-            class="bar"
-            style.margin-left="{100.0 * F64(cue.start) / @length}%"
-            style.width="{100.0 * F64(cue.end - cue.start) / @length}%"
-          ></div>
-        </div>
-        <span class="delay">"{milliseconds(cue.start)} ms"</span>
-      </li>
-    }
-  </ul>
+fn bar_for(cue: Cue) -> Bar {
+  caption = "{milliseconds(cue.start)} ms"
+  Bar { id: cue.item.id, name: cue.item.name, start: cue.start, end: cue.end, caption }
 }
