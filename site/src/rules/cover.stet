@@ -6,6 +6,18 @@ import ./scene { Scene }
 // A branch is a layer with everything inside it.
 pub type Cover = everything | branch(Id) | track(Id, Property)
 
+// What can be covered while this layer is selected, each with its label. The default is first.
+pub fn choices(selected: Layer?) -> List<(Text, Cover)> {
+  var found: List<(Text, Cover)> = [("The whole scene", :everything)]
+  layer = selected else return found
+  found.push(("{layer.name}, with everything inside it", :branch(layer.id)))
+  for it in layer.animated() {
+    found.push(("{layer.name}, {it.label} only", :track(layer.id, it)))
+  }
+
+  found
+}
+
 pub fn Cover.layers(self, scene: Scene) -> List<Layer> {
   match self {
     :everything => scene.layers

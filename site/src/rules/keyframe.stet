@@ -33,7 +33,11 @@ pub fn Keyframe.detached(self, next: Keyframe) -> Easing {
   require @frame < next.frame
 
   frames = next.frame - @frame
-  :part(Part { whole: @part_until(next).stretched(@value, next.value, frames), start: 0, end: frames })
+  :part(Part {
+    whole: @part_until(next).stretched(@value, next.value, frames),
+    start: 0,
+    end: frames,
+  })
 }
 
 fn joins(part: Part, from: Keyframe, to: Keyframe) -> Bool {

@@ -66,6 +66,18 @@ pub fn Pace.apply(self, edit scene: Scene) {
   scene = changed
 }
 
+// When one layer's covered keyframes begin and end.
+pub data Stint { layer: Id, start: Frame, end: Frame }
+
+// This paces a copy, so the preview can't differ from what Apply does.
+pub fn Pace.stints(self, take scene: Scene) -> List<Stint> {
+  @apply(edit scene)
+  @cover.layers(scene).filter_map(layer => {
+    (start, end) = try @cover.span([layer])
+    Stint { layer: layer.id, start, end }
+  })
+}
+
 fn refusal(misfit: Misfit, scene: Scene, id: Id, property: Property) -> Refusal {
   if misfit == :too_late { return too_late }
   title = titles(scene)[scene.position(id) else panic("a covered layer is in the scene")]

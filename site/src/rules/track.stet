@@ -210,8 +210,8 @@ pub fn Track.shifted(self, frames: [Frame], by: Shift) -> Track? {
   with_keys(@still, keys)
 }
 
-// Puts each keyframe on the frame that's listed for it, where it splits no move. Returns none unless
-// those frames rise.
+// Puts each keyframe on the frame that's listed for it, where it splits no move. Returns none
+// unless those frames rise.
 pub fn Track.placed(self, frames: [Frame]) -> Track? {
   require frames.size == @keys.size
 
@@ -221,7 +221,9 @@ pub fn Track.placed(self, frames: [Frame]) -> Track? {
 
   // Halves that were retimed by hand may be back at their first lengths, but they're still edited.
   for at in 1..frames.size - 1 {
-    if track.is_split(at) { track.keys[at].easing = track.keys[at].detached(track.keys[at + 1]) }
+    if track.is_split(at) {
+      track.keys[at].easing = track.keys[at].detached(track.keys[at + 1])
+    }
   }
 
   track

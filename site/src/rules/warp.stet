@@ -8,7 +8,14 @@ pub type Misfit = too_late | crowded
 
 // Sends the frames from `first` to `last` to those that begin at `start` and last for `duration`. A
 // layer that's in no list has the default rank.
-pub data Warp { first: Frame, last: Frame, start: Frame, duration: u32, is_reversed: Bool = false, rank: Rank = Rank {} }
+pub data Warp {
+  first: Frame,
+  last: Frame,
+  start: Frame,
+  duration: u32,
+  is_reversed: Bool = false,
+  rank: Rank = Rank {},
+}
 
 // A number of frames, in proportion and to the nearest, with a half rounding up.
 fn Warp.scaled(self, frames: Int) -> Int {

@@ -18,6 +18,7 @@ pub table Command | label: Str                | keys: Keys {
   next_key        | "Next keyframe"           | "."
   add_keys        | "Add a keyframe"          | "k"
   stagger         | "Stagger"                 | "s"
+  pace            | "Pace"                    | "p"
   earlier         | "Move keyframes earlier"  | "["
   later           | "Move keyframes later"    | "]"
   delete_keys     | "Delete keyframes"        | "delete"
@@ -42,7 +43,7 @@ pub table Command | label: Str                | keys: Keys {
   cancel          | "Cancel or deselect"      | "escape"
 }
 
-pub type Dialog = stagger | palette | help
+pub type Dialog = stagger | pace | palette | help
 
 pub table DockTab | label: Str {
   timeline        | "Timeline"
@@ -82,6 +83,7 @@ pub fn run(command: Command) {
     :next_key => keyframing.go_to_next_key()
     :add_keys => keyframing.add_keys_at_playhead()
     :stagger => show_dialog(:stagger)
+    :pace => show_dialog(:pace)
     :earlier => keyframing.shift_selected(-1)
     :later => keyframing.shift_selected(1)
     :delete_keys => keyframing.delete_selected()

@@ -2,7 +2,7 @@ ul {
   display: grid;
   grid-template-columns: 6rem 1fr minmax(4rem, auto);
   gap: 6px 8px;
-  max-height: 190px;
+  max-height: 14.6em;
   margin: 0;
   padding: 12px;
   overflow-y: auto;

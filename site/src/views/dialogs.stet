@@ -1,6 +1,7 @@
 import widgets/dialog { Dialog }
 import widgets/shortcuts
 import ../state/commands { Command, close_dialog, shortcut_for }
+import ./pace_dialog { PaceDialog }
 import ./stagger_dialog { StaggerDialog }
 
 pub view Dialogs() {
@@ -8,6 +9,7 @@ pub view Dialogs() {
 
   match open {
     :stagger => <StaggerDialog on.close={close_dialog()}/>
+    :pace => <PaceDialog on.close={close_dialog()}/>
     :palette => <shortcuts.Palette
       commands={commands.available}
       on.run={commands.run(value)}

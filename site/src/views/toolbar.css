@@ -13,11 +13,22 @@ img { width: 26px; height: 26px }
 .primary { margin-left: 8px }
 .last { margin-left: auto }
 
-@media (width >= 900px) {
+@media (width >= 1100px) {
   h1 { width: 214px }
+}
+
+/* The buttons' labels need the title's room. */
+@media (width < 900px) {
+  h1 span { display: none }
 }
 
 @media (width < 700px) {
   header, .cluster { gap: 0 }
   h1 { display: none }
+}
+
+/* On a phone the icons share what room there is, so that they stay on one row. */
+@media (width < 430px) {
+  header { padding-inline: 4px }
+  .cluster :global([data-tip]) { width: calc((100vw - 110px) / 7); min-width: 0; padding-inline: 0 }
 }

@@ -8,7 +8,10 @@ pub view Toolbar() {
   <header>
     <h1><img src="/icon.svg" alt=""/><span class="wide-only">"Motion Keyframer"</span></h1>
     <Tools/>
-    <CommandButton command={:stagger} icon={icons.chart_no_axes_gantt} shows_label/>
+    <div class="cluster">
+      <CommandButton command={:stagger} icon={icons.chart_no_axes_gantt} shows_label/>
+      <CommandButton command={:pace} icon={icons.gauge} shows_label/>
+    </div>
     <div class="cluster last">
       <CommandButton command={:undo} icon={icons.undo_2}/>
       <CommandButton command={:redo} icon={icons.redo_2}/>
