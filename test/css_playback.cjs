@@ -36,10 +36,12 @@ function play(css, className, times, slack) {
     ];
   }
 
-  // A value can turn sharply at a keyframe, so evenly spaced readings would miss its peak.
+  // A value can turn sharply at a keyframe, or halfway to the next if its curve is vertical there,
+  // so evenly spaced readings would miss its peak.
   const turns = animations.flatMap(({ effect }) => {
     const { delay, duration } = effect.getTiming();
-    return effect.getKeyframes().map((key) => delay + duration * key.computedOffset);
+    const keys = effect.getKeyframes().map((key) => delay + duration * key.computedOffset);
+    return [...keys, ...keys.slice(1).map((key, i) => (keys[i] + key) / 2)];
   });
 
   return times.map((time) => {

@@ -1,5 +1,6 @@
 import ./examples { Example }
 import ./move { Amount, last_frame }
+import ./pace { Pace }
 import ./scene { Place, box }
 import ./sketches { Early, Reworks, Sketch, reworked, scene_of }
 import ./track { split_overshoot, track_of }
@@ -224,6 +225,28 @@ test "the copied table retraces split moves that are stretched, retimed, stagger
   reworks: Reworks,
 ) {
   expect_table_retraces(reworked(scene_of(sketches, (_, _) => true), reworks))
+}
+
+test "the copied table retraces a paced scene" (
+  sketches: [Sketch; 5],
+  reworks: Reworks,
+  timing: (Early, u8, Bool),
+) {
+  var scene = reworked(scene_of(sketches, (_, _) => true), reworks)
+
+  // Each layer is paced alone, since a whole scene is nearly always refused a short duration.
+  for layer in copy scene.layers {
+    pace = Pace {
+      cover: :branch(layer.id),
+      start: timing.0,
+      duration: timing.1,
+      is_reversed: timing.2,
+    }
+
+    pace.apply(edit scene) catch _ {}
+  }
+
+  expect_table_retraces(scene)
 }
 
 test "the copied table retraces the longest and farthest moves, on any curve" (
