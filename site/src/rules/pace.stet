@@ -46,24 +46,104 @@ fn frames_in(field: Str, typed: Str) -> F64 {
   time * F64(frames_per_second) / 1000.0
 }
 
-pub fn Pace.apply(self, edit scene: Scene) {
-  layers = @cover.layers(scene)
-  (first, last) = @cover.span(layers) else fail no_keyframes
-  ranked = ranks(scene, layers, @cover.properties())
-  var changed = scene
-  for layer in layers {
-    rank = ranked.get(layer.id) else Rank {}
-    warp = Warp { first, last, start: @start, duration: @duration, is_reversed: @is_reversed, rank }
-    for property in @cover.properties() {
-      track = warp.apply(layer.track(property)) catch misfit {
-        fail refusal(misfit, scene, layer.id, property)
-      }
+fn Pace.warp(self, span: (Frame, Frame), rank: Rank?) -> Warp {
+  Warp {
+    first: span.0,
+    last: span.1,
+    start: @start,
+    duration: @duration,
+    is_reversed: @is_reversed,
+    rank: rank else Rank {},
+  }
+}
 
-      changed.change_layer(layer.id, it => it.track(property) = track)
+spec fn Pace.warp_for(self, scene: Scene, id: Id) -> Warp? {
+  opaque
+
+  layers = @cover.layers(scene)
+  @warp(try @cover.span(layers), ranks(scene, layers, @cover.properties()).get(id))
+}
+
+spec fn Pace.fits(self, scene: Scene, layer: Layer) -> Bool {
+  @warp_for(scene, layer.id) is some(warp) and all_fit(warp, layer, @cover.properties())
+}
+
+spec fn Pace.has_paced(self, scene: Scene, was: Layer, now: Layer) -> Bool {
+  @warp_for(scene, was.id) is some(warp) and is_paced(warp, was, now, @cover.properties())
+}
+
+pub fn Pace.apply(self, edit scene: Scene) {
+  claim if fails { identical(scene, old scene) }
+  claim succeeds
+    == (@cover.span(@cover.layers(old scene)) is not none and every layer in old scene.layers {
+      if @cover.reaches(old scene, layer.id) { @fits(old scene, layer) }
+    })
+
+  // No ordinary keyframe is lost or changes its value, and what isn't covered isn't touched.
+  claim scene.is_like(old scene)
+  claim every i, layer in old scene.layers {
+    if succeeds and @cover.reaches(old scene, layer.id) {
+      @has_paced(old scene, layer, scene.layers[i])
+    } else {
+      identical(scene.layers[i], layer)
     }
   }
 
+  (layers, properties) = (@cover.layers(scene), @cover.properties())
+  span = @cover.span(layers) else fail no_keyframes
+  ranked = ranks(scene, layers, properties)
+  var changed = scene
+  for at, layer in layers {
+    invariant changed.is_like(scene)
+    invariant every i, was in scene.layers {
+      if any done in 0..at { layers[done].id == was.id } {
+        @fits(scene, was) and @has_paced(scene, was, changed.layers[i])
+      } else {
+        identical(changed.layers[i], was)
+      }
+    }
+
+    warp = @warp(span, ranked.get(layer.id))
+    prove identical(@warp_for(scene, layer.id), some(warp))
+    paced = paced_layer(scene, layer, properties, warp)
+    changed.change_layer(layer.id, it => it = paced)
+  }
+
   scene = changed
+}
+
+spec fn all_fit(warp: Warp, layer: Layer, properties: [Property]) -> Bool {
+  every property in properties { warp.fits(layer.track(property)) }
+}
+
+// Whether these properties have been paced, and the others are as they were.
+spec fn is_paced(warp: Warp, was: Layer, now: Layer, properties: [Property]) -> Bool {
+  every it: Property {
+    if properties.has(it) {
+      warp.carries(was.track(it), now.track(it))
+    } else {
+      identical(now.track(it), was.track(it))
+    }
+  }
+}
+
+fn paced_layer(scene: Scene, layer: Layer, properties: [Property], warp: Warp) -> Layer {
+  claim succeeds == all_fit(warp, layer, properties)
+  claim if succeeds {
+    result.is_like(layer) and is_paced(warp, layer, result, properties)
+  }
+
+  var paced = copy layer
+  for at, property in properties {
+    invariant all_fit(warp, layer, properties[..at])
+    invariant paced.is_like(layer) and is_paced(warp, layer, paced, properties[..at])
+
+    paced.track(property) = warp.apply(layer.track(property)) catch misfit {
+      fail refusal(misfit, scene, layer.id, property)
+    }
+  }
+
+  paced
 }
 
 // When one layer's covered keyframes begin and end.

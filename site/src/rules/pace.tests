@@ -189,3 +189,13 @@ test "any scene reversed shows its frames in the opposite order, and comes back"
     }
   }
 }
+
+test "with nothing altered, any scene is left exactly as it was" (
+  sketches: [Sketch; 5],
+  reworks: Reworks,
+) {
+  scene = reworked(scene_of(sketches, (_, _) => true), reworks)
+  (first, last) = (try scene.key_frames().min(), try scene.key_frames().max())
+  (start, end) = (move.milliseconds(first), move.milliseconds(last))
+  expect paced(scene, "{start}", "{end - start}") == scene
+}

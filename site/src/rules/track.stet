@@ -73,8 +73,21 @@ pub fn Track.is_split(self, at: Int) -> Bool {
 
 // The same motion, without the keyframes that only split a move.
 pub fn Track.unsplit(self) -> Track {
+  claim every i, key in @keys { @is_split(i) or result.pins(key.frame, key.value) }
+  claim every key in result.keys {
+    any i, own in @keys { own.frame == key.frame and not @is_split(i) }
+  }
+
   var track = copy self
   for at, key in @keys {
+    invariant every i, own in @keys {
+      (i < at and @is_split(i)) or track.pins(own.frame, own.value)
+    }
+
+    invariant every kept in track.keys {
+      any i, own in @keys { own.frame == kept.frame and not (i < at and @is_split(i)) }
+    }
+
     if @is_split(at) { track.remove_key(key.frame) }
   }
 
@@ -214,6 +227,13 @@ pub fn Track.shifted(self, frames: [Frame], by: Shift) -> Track? {
 // unless those frames rise.
 pub fn Track.placed(self, frames: [Frame]) -> Track? {
   require frames.size == @keys.size
+
+  claim (result is none) == any i in 1..frames.size { frames[i - 1] >= frames[i] }
+  claim if result is some(track) {
+    track.keys.size == @keys.size and every i, key in track.keys {
+      key.frame == frames[i] and identical(key.value, @keys[i].value)
+    }
+  }
 
   if any i in 1..frames.size { frames[i - 1] >= frames[i] } { return none }
   keys = List.filled_by(frames.size, i => Keyframe { ..@keys[i], frame: frames[i] })

@@ -34,21 +34,68 @@ pub fn Warp.send(self, frame: Frame) -> Int {
   @stretched(if @is_reversed { @first + @last - frame } else { frame })
 }
 
+// Whether every keyframe would be on the timeline, and every ordinary one on a frame of its own.
+pub spec fn Warp.fits(self, track: Track) -> Bool {
+  opaque
+
+  every later, key in track.keys {
+    0 <= @send(key.frame) <= last_frame and every earlier in 0..later {
+      track.is_split(earlier)
+        or track.is_split(later)
+        or @send(track.keys[earlier].frame) != @send(key.frame)
+    }
+  }
+}
+
+// Whether each ordinary keyframe has gone to its new frame with its value, and none has been made
+// up.
+pub spec fn Warp.carries(self, was: Track, now: Track) -> Bool {
+  opaque
+
+  (every i, key in was.keys { was.is_split(i) or now.pins(@send(key.frame), key.value) })
+    and every key in now.keys {
+      any own in was.keys { @send(own.frame) == key.frame }
+    }
+}
+
 pub fn Warp.apply(self, track: Track) -> Track {
   require every key in track.keys { @first <= key.frame <= @last }
+
+  claim succeeds == @fits(track)
+  claim if succeeds { @carries(track, result) }
 
   if not @is_reversed and track.keys.all(key => @send(key.frame) == key.frame) { return track }
   if not track.keys.all(key => 0 <= @send(key.frame) <= last_frame) { fail Misfit.too_late }
 
   // The keyframes that only split a move are taken out, so that they have no say, and then put
   // back.
-  var ordinary = track.unsplit()
-  if @is_reversed { ordinary = ordinary.mirrored(@first, @last) }
-  var paced =
-    ordinary.placed(ordinary.keys.map(key => @stretched(key.frame))) else fail Misfit.crowded
+  var paced = @moved(track.unsplit()) else fail Misfit.crowded
   for at, key in track.keys {
+    invariant @carries(track, paced)
+
     if track.is_split(at) { paced.add_key(@send(key.frame)) }
   }
 
   paced
+}
+
+// Sends each keyframe to its new frame, or returns none if two would share one.
+fn Warp.moved(self, track: Track) -> Track? {
+  require every key in track.keys {
+    @first <= key.frame <= @last and 0 <= @send(key.frame) <= last_frame
+  }
+
+  claim (result is not none) == every later, key in track.keys {
+    every earlier in 0..later { @send(track.keys[earlier].frame) != @send(key.frame) }
+  }
+
+  claim if result is some(now) {
+    now.keys.size == track.keys.size and every i, key in track.keys {
+      sent = now.keys[if @is_reversed { track.keys.size - 1 - i } else { i }]
+      sent.frame == @send(key.frame) and identical(sent.value, key.value)
+    }
+  }
+
+  turned = if @is_reversed { track.mirrored(@first, @last) } else { track }
+  turned.placed(turned.keys.map(key => @stretched(key.frame)))
 }
