@@ -111,6 +111,7 @@ pub fn Track.add_key(edit self, frame: Frame) {
   claim @keys.size == old @keys.size + (if old @has_key(frame) { 0 } else { 1 })
   claim every other: Frame { @value_at(other) == (old self).value_at(other) }
   claim @agrees_beside(old self, frame)
+  claim if old @has_key(frame) { identical(self, old self) }
   claim @keeps_easings_beside(old self, frame)
 
   if @has_key(frame) { return }

@@ -69,7 +69,13 @@ pub fn Warp.apply(self, track: Track) -> Track {
 
   // The keyframes that only split a move are taken out, so that they have no say, and then put
   // back.
-  var paced = @moved(track.unsplit()) else fail Misfit.crowded
+  ordinary = track.unsplit()
+  var paced = @moved(ordinary) else fail Misfit.crowded
+  prove every key in ordinary.keys { paced.pins(@send(key.frame), key.value) }
+  prove every key in paced.keys {
+    any own in ordinary.keys { @send(own.frame) == key.frame }
+  }
+
   for at, key in track.keys {
     invariant @carries(track, paced)
 
