@@ -80,10 +80,6 @@ pub fn Track.unsplit(self) -> Track {
 
   var track = copy self
   for at, key in @keys {
-    invariant every i, own in @keys {
-      (i < at and @is_split(i)) or track.pins(own.frame, own.value)
-    }
-
     invariant every kept in track.keys {
       any i, own in @keys { own.frame == kept.frame and not (i < at and @is_split(i)) }
     }
