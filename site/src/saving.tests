@@ -3,6 +3,7 @@ import test_tabs { BrowserTab, TabStorageArea, css, open_tab }
 import ./helpers {
   drawn, enter, go_to, keyframes, saved_scene, select, selected, sweep, transform_of,
 }
+import ./rules/origin { Origin, menu }
 import ./rules/scene { chain }
 
 with test_tabs
@@ -193,4 +194,51 @@ test "a deeper scene that an older page saved still opens, and can be taken apar
   expect tab.value("Box name") == "Level 101"
   tab.type("Parent", "The stage")
   expect saved_scene(tab)?.is_too_deep() == false
+}
+
+fn origins(tab: BrowserTab) -> List<Origin>? { saved_scene(tab)?.layers.map(it => it.look.origin) }
+
+test "an origin is duplicated, and outlasts a reload and a trip through a file" {
+  tab = open_tab("/")
+  open_file(tab, json.encode(menu(:bottom_left)))
+  tab.click("Duplicate")
+  tab.reload()
+  go_to(tab, 0)
+  expect transform_of(tab, "Menu 1") == "translate(100 220) scale(0.5)"
+  choose(tab, "Save as a file")
+  choose(tab, "New, empty scene")
+  open_file(tab, tab.downloads()[0].text())
+  expect origins(tab) == [:bottom_left, :bottom_left]
+}
+
+test "a file whose origin is none of the nine is refused" {
+  origin = each(`"middle"`, `"Top left"`, `""`, "null", "4")
+  tab = open_tab("/")
+  open_file(tab, json.encode(menu(:bottom_left)).replace(`"bottom_left"`, origin))
+  expect tab.is_visible("That file isn't a scene that this page can open.")
+    and tab.is_disabled("Undo")
+}
+
+// The page wrote both of these before there were origins.
+const older_file = `{"frames":60,"layers":[{"id":1,"depth":0,"name":"Box 1","kind":"box","look":{`
+  + `"width":120,"height":80,"color":"#9d92ff","radius":12,"has_shadow":false,"words":"",`
+  + `"font_size":15,"is_bold":false,"is_centered":false},"x":{"still":340,"keys":[]},`
+  + `"y":{"still":210,"keys":[]},"scale":{"still":100,"keys":[]},"opacity":{"still":100,"keys":[]}}]}`
+
+const older_digest = `"450b848fa83fd15932dfc1799b6ff024fc01adc82ea403ee4bafc54f91a8f25d"`
+
+test "a file from before there were origins opens with Center" {
+  tab = open_tab("/")
+  open_file(tab, older_file)
+  expect origins(tab) == [:center]
+}
+
+test "a scene that was saved as a file before there were origins is replaced without asking" {
+  tab = open_tab("/")
+  tab.store(:unsent, "scene", older_file)
+  tab.store(:unsent, "kept scene", older_digest)
+  tab.reload()
+  expect tab.count(drawn("Box 1")) == 1
+  choose(tab, sheet_item)
+  expect not is_asking(tab) and tab.count(drawn("Sheet")) == 1
 }

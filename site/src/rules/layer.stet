@@ -2,6 +2,7 @@ import colors { Color }
 import json { Json }
 import ./move { Amount, Frame }
 import ./numbers { within }
+import ./origin { Origin }
 import ./pose { Area, Point, Pose }
 import ./track { Track }
 
@@ -47,6 +48,7 @@ pub data Look {
   font_size: FontSize = 15,
   is_bold: Bool = false,
   is_centered: Bool = false,
+  origin: Origin = :center,
 }
 
 // `depth` is how many layers it's inside.
@@ -151,12 +153,17 @@ pub fn Layer.key_frames(self) -> List<Frame> {
   frames.sorted()
 }
 
-// Its pose inside its parent. A layer scales about its center, as an element does in CSS.
+// Where its origin is, in its own pixels.
+pub fn Layer.pivot(self) -> Point {
+  Point { x: F64(@look.width) * @look.origin.across, y: F64(@look.height) * @look.origin.down }
+}
+
+// Its pose inside its parent. A layer scales about its origin, as an element does in CSS.
 pub fn Layer.pose_at(self, frame: Frame) -> Pose {
-  scale = @shown_at(:scale, frame) / 100.0
+  (pivot, scale) = (@pivot(), @shown_at(:scale, frame) / 100.0)
   Pose {
-    x: @shown_at(:x, frame) + F64(@look.width) * (1.0 - scale) / 2.0,
-    y: @shown_at(:y, frame) + F64(@look.height) * (1.0 - scale) / 2.0,
+    x: @shown_at(:x, frame) + pivot.x * (1.0 - scale),
+    y: @shown_at(:y, frame) + pivot.y * (1.0 - scale),
     scale,
     opacity: @shown_at(:opacity, frame) / 100.0,
   }

@@ -1,5 +1,5 @@
 // Changing what a layer is in, without moving it.
-import ./layer { Id, Layer, Look, Property, Side }
+import ./layer { Id, Layer, Look, Property }
 import ./move { Amount, Conversion, Frame, last_frame }
 import ./overlap { overlapping_children }
 import ./pose { Area, Point, Pose }
@@ -193,7 +193,7 @@ pub fn group(edit scene: Scene, id: Id, playhead: Frame) -> Id {
   }
 
   layer = scene.layer(id) else fail gone
-  look = Look { width: layer.look.width, height: layer.look.height }
+  look = Look { width: layer.look.width, height: layer.look.height, origin: :center }
   (x, y) = (layer.x.value_at(last_frame).round(), layer.y.value_at(last_frame).round())
 
   var changed = scene
@@ -279,19 +279,19 @@ fn carried(layer: Layer, from: Pose, to: Pose) -> Layer? {
   claim if result is some(moved) { moved.is_like(layer) and keeps_timing(layer, moved) }
 
   ratio = from.scale / to.scale
-  origin = to.inward(Point { x: from.x, y: from.y })
+  offset = to.inward(Point { x: from.x, y: from.y })
   Layer {
     ..layer,
-    x: try layer.x.converted(along_axis(origin.x, ratio, layer.look.width)),
-    y: try layer.y.converted(along_axis(origin.y, ratio, layer.look.height)),
+    x: try layer.x.converted(along_axis(offset.x, ratio, layer.pivot().x)),
+    y: try layer.y.converted(along_axis(offset.y, ratio, layer.pivot().y)),
     scale: try layer.scale.converted(Conversion { times: ratio }),
     opacity: try matched_opacity(layer.opacity, from, to),
   }
 }
 
-// A position is a corner's, but it's the center that stays put as a layer is scaled.
-fn along_axis(origin: F64, ratio: F64, side: Side) -> Conversion {
-  Conversion { times: ratio, plus: origin + (ratio - 1.0) * F64(side) / 2.0 }
+// A position is a corner's, but it's the origin that stays put as a layer is scaled.
+fn along_axis(offset: F64, ratio: F64, pivot: F64) -> Conversion {
+  Conversion { times: ratio, plus: offset + (ratio - 1.0) * pivot }
 }
 
 // Opacity is left alone if matching it would take more than 100%, or would erase the layer for

@@ -1,6 +1,7 @@
-// Generated scenes, in which every size, position, scale and opacity varies.
+// Generated scenes, in which every size, origin, position, scale and opacity varies.
 import ./curve { Curve, Preset }
 import ./layer { Id, Layer, Look, Property }
+import ./origin { Origin }
 import ./regroup
 import ./retime { Pin }
 import ./scene { Place, Scene }
@@ -30,15 +31,21 @@ data Stop { frame: Early, level: Level, ease: Ease }
 pub data Motion { stops: [Stop; 3], cut: Early }
 
 // A layer is on the stage unless `inside` is an earlier one.
-pub data Sketch { inside: Pick, width: Length, height: Length, motions: [Motion; 4] }
+pub data Sketch {
+  inside: Pick,
+  width: Length,
+  height: Length,
+  origin: Origin,
+  motions: [Motion; 4],
+}
 
 // `moves` says which tracks have keyframes.
 pub fn scene_of(sketches: [Sketch; 5], moves: fn(Id, Property) -> Bool) -> Scene {
   var scene = Scene()
   for i, sketch in sketches {
     id: Id = i + 1
-    var layer =
-      Layer(:box, "Layer {id}", 0.0, 0.0, Look { width: sketch.width, height: sketch.height })
+    look = Look { width: sketch.width, height: sketch.height, origin: sketch.origin }
+    var layer = Layer(:box, "Layer {id}", 0.0, 0.0, look)
     for property in Property.all {
       motion = sketch.motions[Int(property)]
       layer.track(property) = if moves(id, property) {

@@ -15,7 +15,10 @@ import ./selection
 // few megabytes to the scene itself.
 live kept_digest = storage.slot<Text>("kept scene", digest(document.first_scene()), area: :unsent)
 
-fn digest(scene: Scene) -> Text { codec.hex(sha256.sha256(json.encode(scene))) }
+// Center is left out, so that a digest from before there were origins still matches its scene.
+fn digest(scene: Scene) -> Text {
+  codec.hex(sha256.sha256(json.encode(scene).replace(`,"origin":"center"`, "")))
+}
 
 pub action start_from(next: Scene) {
   queue if running

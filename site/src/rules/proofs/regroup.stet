@@ -26,20 +26,22 @@ proof fn edges_stay(
   start: F64,
   percent: F64,
   side: F64,
+  pivot: F64,
   from: F64,
   from_scale: F64,
   to: F64,
   to_scale: F64,
 ) {
-  require start.abs() <= 2000.0, percent.abs() <= 2000.0, 1.0 <= side <= 4000.0
+  require start.abs() <= 2000.0, percent.abs() <= 2000.0
+  require 1.0 <= side <= 4000.0, 0.0 <= pivot <= 4000.0
   require from.abs() <= 2000.0, 0.1 <= from_scale <= 10.0
   require to.abs() <= 2000.0, 0.1 <= to_scale <= 10.0
 
   spec ratio = from_scale / to_scale
-  spec new_start = start * ratio + ((from - to) / to_scale + (ratio - 1.0) * side / 2.0)
+  spec new_start = start * ratio + ((from - to) / to_scale + (ratio - 1.0) * pivot)
   spec new_percent = percent * ratio + 0.0
-  spec edge = from + from_scale * (start + side * (1.0 - percent / 100.0) / 2.0)
-  spec new_edge = to + to_scale * (new_start + side * (1.0 - new_percent / 100.0) / 2.0)
+  spec edge = from + from_scale * (start + pivot * (1.0 - percent / 100.0))
+  spec new_edge = to + to_scale * (new_start + pivot * (1.0 - new_percent / 100.0))
   spec far = edge + from_scale * (percent / 100.0) * side
   spec new_far = new_edge + to_scale * (new_percent / 100.0) * side
   claim (min(edge, far) - min(new_edge, new_far)).abs() <= 0.001
@@ -70,13 +72,13 @@ proof fn settled_value_is_converted(track: Track, conversion: Conversion, frame:
   can_convert_within(track, conversion)
 }
 
-proof fn axis_is_bounded(side: F64, from: F64, from_scale: F64, to: F64, to_scale: F64) {
-  require 1.0 <= side <= 4000.0
+proof fn axis_is_bounded(pivot: F64, from: F64, from_scale: F64, to: F64, to_scale: F64) {
+  require 0.0 <= pivot <= 4000.0
   require from.abs() <= 2000.0, 0.1 <= from_scale <= 10.0
   require to.abs() <= 2000.0, 0.1 <= to_scale <= 10.0
 
   claim 0.0 <= from_scale / to_scale <= 101.0
-  claim ((from - to) / to_scale + (from_scale / to_scale - 1.0) * side / 2.0).abs() <= 5e5
+  claim ((from - to) / to_scale + (from_scale / to_scale - 1.0) * pivot).abs() <= 5e5
 }
 
 // These two say why converting an opacity can't take it out of range, whether or not it's capped.
@@ -130,16 +132,17 @@ proof fn carrying_keeps_place(layer: Layer, from: Pose, to: Pose, frame: Frame) 
   claim is_carried_in_place(layer, from, to, frame)
 
   ratio = from.scale / to.scale
-  origin = to.inward(Point { x: from.x, y: from.y })
+  offset = to.inward(Point { x: from.x, y: from.y })
   (width, height) = (F64(layer.look.width), F64(layer.look.height))
-  axis_is_bounded(width, from.x, from.scale, to.x, to.scale)
-  axis_is_bounded(height, from.y, from.scale, to.y, to.scale)
-  settled_value_is_converted(layer.track(:x), along_axis(origin.x, ratio, layer.look.width), frame)
-  settled_value_is_converted(layer.track(:y), along_axis(origin.y, ratio, layer.look.height), frame)
+  pivot = layer.pivot()
+  axis_is_bounded(pivot.x, from.x, from.scale, to.x, to.scale)
+  axis_is_bounded(pivot.y, from.y, from.scale, to.y, to.scale)
+  settled_value_is_converted(layer.track(:x), along_axis(offset.x, ratio, pivot.x), frame)
+  settled_value_is_converted(layer.track(:y), along_axis(offset.y, ratio, pivot.y), frame)
   settled_value_is_converted(layer.track(:scale), Conversion { times: ratio }, frame)
   opacity_is_carried(layer.track(:opacity), from, to)
 
   percent = layer.scale.value_at(frame)
-  edges_stay(layer.x.value_at(frame), percent, width, from.x, from.scale, to.x, to.scale)
-  edges_stay(layer.y.value_at(frame), percent, height, from.y, from.scale, to.y, to.scale)
+  edges_stay(layer.x.value_at(frame), percent, width, pivot.x, from.x, from.scale, to.x, to.scale)
+  edges_stay(layer.y.value_at(frame), percent, height, pivot.y, from.y, from.scale, to.y, to.scale)
 }
