@@ -61,7 +61,7 @@ main :is(input:not([type="checkbox"]), select) {
 }
 
 .field, .field label { font-size: 12px; font-weight: 400 }
-.field:has(input:focus) { border-color: var(--selection) }
+.field:has(:is(input, select):focus) { border-color: var(--selection) }
 .field:has(:invalid) { border-color: var(--playhead) }
 
 main .field input {

@@ -1,5 +1,6 @@
 // The fields for all that isn't animated.
 import ../rules/layer { Layer, Look }
+import ../rules/origin { Origin }
 import ../state/document
 
 pub view LookFields(layer: Layer) {
@@ -46,6 +47,7 @@ pub view LookFields(layer: Layer) {
       "Height"
       <input type="number" value={look.height} on.change={restyle(it => it.height = value)}/>
     </label>
+    <OriginField layer={layer}/>
     match layer.kind {
       :box => <Toggle
         label="Shadow"
@@ -63,6 +65,30 @@ pub view LookFields(layer: Layer) {
       :group => {}
     }
   </div>
+}
+
+// The arrow keys choose each origin that they pass, so those choices are one step to undo.
+view OriginField(layer: Layer) {
+  var is_stepping = false
+
+  fn choose(origin: Origin) {
+    if not @is_stepping { return document.change_layer(layer.id, it => it.look.origin = origin) }
+    _ = document.try_out(scene => scene.change_layer(layer.id, it => it.look.origin = origin))
+  }
+
+  <label class="field whole">
+    "Origin"
+    <select
+      value={layer.look.origin}
+      on.keydown={@is_stepping = true}
+      on.keyup={@is_stepping = false}
+      on.pointerdown={@is_stepping = false}
+      on.change={choose(value)}
+      on.blur={document.end_trial()}
+    >
+      for origin in Origin.all { <option value={origin.name}>{origin.label}</option> }
+    </select>
+  </label>
 }
 
 // Space is a switch's only key, so it's kept from the shortcuts.

@@ -18,6 +18,9 @@
 .outline, .handle { stroke: #6a58f5; stroke-width: 1.5; vector-effect: non-scaling-stroke }
 .outline { fill: none }
 .handle { fill: #fff; cursor: nwse-resize }
+.origin { fill: none; stroke: #6a58f5; stroke-width: 1.5; pointer-events: none }
+.origin path { vector-effect: non-scaling-stroke; stroke-linecap: round }
+.halo { stroke: #fff; stroke-width: 3.5 }
 
 .invitation {
   position: absolute;

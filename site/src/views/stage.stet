@@ -1,4 +1,6 @@
-import ../rules/pose { Area, Point }
+import ../rules/layer { Layer }
+import ../rules/numbers { short }
+import ../rules/pose { Point, Pose }
 import ../rules/scene { stage_height, stage_width }
 import ../state/document
 import ../state/playback
@@ -10,6 +12,7 @@ import ./onion_skin { Tracing }
 const margin = 20.0
 const view_width = stage_width + 2.0 * margin
 const view_height = stage_height + 2.0 * margin
+const crosshairs = "M0 -10a10 10 0 0 0 0 20a10 10 0 0 0 0 -20M0 -15v30M-15 0h30"
 
 pub view Stage() {
   <div class="stage" class.drawing={pointing.tool is not none}>
@@ -30,8 +33,8 @@ pub view Stage() {
         <Artwork parent={none}/>
       </svg>
       if playback.shows_ghosts and selection.layer is some(layer) { <Tracing layer={layer}/> }
-      if not playback.is_playing and selection.id is some(id) {
-        if document.scene.area_at(id, playback.frame) is some(area) { <Handles area={area}/> }
+      if not playback.is_playing and selection.layer is some(layer) {
+        <Handles layer={layer} pose={document.scene.pose_at(layer.id, playback.frame)}/>
       }
     </svg>
     if document.scene.layers.is_empty() {
@@ -40,14 +43,24 @@ pub view Stage() {
   </div>
 }
 
-view Handles(area: Area) {
+view Handles(layer: Layer, pose: Pose) {
+  area = layer.area(pose)
   corner = area.far_corner()
 
   <rect class="outline" x={area.x} y={area.y} width={area.width} height={area.height}/>
+  if layer.look.origin != :center { <OriginMark at={pose.outward(layer.pivot())}/> }
   <circle class="handle" cx={area.x} cy={area.y} r="5.5"><title>"Scale"</title></circle>
   <rect class="handle" x={corner.x - 5.0} y={corner.y - 5.0} width="10" height="10">
     <title>"Resize"</title>
   </rect>
+}
+
+// It's wider than a handle, since it may be under one.
+view OriginMark(at: Point) {
+  <g class="origin" transform="translate({short(at.x)} {short(at.y)})">
+    <path class="halo" d={crosshairs}/>
+    <path d={crosshairs}/>
+  </g>
 }
 
 // The drawing is as large as fits in its element, and is centered there.
