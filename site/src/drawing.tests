@@ -1,7 +1,10 @@
 import json
-import test_tabs { css, open_tab }
-import ./helpers { drawn, go_to, is_inside, keyframes, pull, select, selected, sweep, transform_of }
-import ./rules/layer { Kind, Layer }
+import test_tabs { BrowserTab, css, open_tab }
+import ./helpers {
+  drawn, enter, go_to, is_inside, keyframes, pull, select, selected, sweep, transform_of,
+}
+import ./rules/layer { Kind, Layer, Look, Side }
+import ./rules/origin { Origin }
 import ./rules/scene { Scene, box }
 import ./state/commands { Command }
 
@@ -42,6 +45,48 @@ test "one handle resizes, and the other scales" {
   expect (tab.value("Width"), tab.value("Height")) == ("400", "400")
   sweep(tab, stage(), (220.0, 56.0), (320.0, 156.0))
   expect transform_of(tab, "Dialog") == "translate(320 156) scale(0.5)"
+}
+
+// A selected box that's 200 wide, at (100, 100).
+fn open_card(origin: Origin, height: Side = 100) -> BrowserTab {
+  var scene = Scene()
+  scene.add(Layer(:box, "Card", 100.0, 100.0, Look { width: 200, height, origin }))
+  tab = open_tab("/")
+  tab.store(:unsent, "scene", json.encode(scene))
+  select(tab, "Card")
+  tab
+}
+
+fn scale_handle(tab: BrowserTab) -> List<Text> {
+  ["cx", "cy"].filter_map(name => tab.attribute(css("#stage circle.handle"), name))
+}
+
+test "from the top left, the Scale handle is on the top right" {
+  tab = open_card(:top_left)
+  expect scale_handle(tab) == ["300", "100"]
+  sweep(tab, stage(), (300.0, 100.0), (400.0, 100.0))
+  expect tab.value("Scale") == "150" and scale_handle(tab) == ["400", "100"]
+}
+
+test "the Scale handle goes by its distance from the origin" {
+  tab = open_card(:bottom_right)
+  expect scale_handle(tab) == ["100", "100"]
+  sweep(tab, stage(), (100.0, 100.0), (200.0, 150.0))
+  expect tab.value("Scale") == "50"
+}
+
+test "the Resize handle follows the pointer when a layer is scaled from its corner" {
+  tab = open_card(:top_left)
+  enter(tab, "Scale", "50")
+  sweep(tab, stage(), (200.0, 150.0), (220.0, 160.0))
+  expect (tab.value("Width"), tab.value("Height")) == ("240", "120")
+}
+
+test "a thin layer's two handles can each be taken, though they're on one edge" {
+  tab = open_card(:top_left, height: 5)
+  sweep(tab, stage(), (300.0, 105.0), (320.0, 105.0))
+  sweep(tab, stage(), (320.0, 100.0), (430.0, 100.0))
+  expect ["Width", "Height", "Scale"].map(field => tab.value(field)) == ["220", "5", "150"]
 }
 
 test "a drawing that's interrupted leaves nothing behind" {

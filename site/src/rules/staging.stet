@@ -155,22 +155,31 @@ pub fn resize(edit scene: Scene, id: Id, by: Point, frame: Frame) {
   (own, parent) = (scene.pose_at(id, frame), scene.pose_at(scene.parent(id), frame))
   if own.is_collapsed() { return }
 
-  // Half of any growth moves the center, in the parent's pixels, and half is in the layer's own.
-  rate = (own.scale + parent.scale) / 2.0
+  // The origin's share of any growth moves it, in the parent's pixels. The rest is in the layer's
+  // own.
   scene.change_layer(id, layer => {
-    layer.look.width = side_near(F64(layer.look.width) + by.x / rate)
-    layer.look.height = side_near(F64(layer.look.height) + by.y / rate)
+    origin = layer.look.origin
+    across = origin.across * parent.scale + (1.0 - origin.across) * own.scale
+    down = origin.down * parent.scale + (1.0 - origin.down) * own.scale
+    layer.look.width = side_near(F64(layer.look.width) + by.x / across)
+    layer.look.height = side_near(F64(layer.look.height) + by.y / down)
   })
 }
 
-// Scales a layer so that its corners are as far from its center as this point is.
+// The Scale handle is on a top corner, and never on the origin, which scaling doesn't move.
+pub fn scale_handle(layer: Layer, pose: Pose) -> Point {
+  area = layer.area(pose)
+  Point { x: if layer.look.origin == :top_left { area.far_corner().x } else { area.x }, y: area.y }
+}
+
+// Scales a layer so that its Scale handle is as far from its origin as this point is.
 pub fn scale_to(edit scene: Scene, id: Id, point: Point, frame: Frame) {
-  center = scene.area_at(id, frame)?.center() else return
+  pivot = scene.pose_at(id, frame).outward(scene.layer(id)?.pivot() else return)
   parent = scene.pose_at(scene.parent(id), frame)
   if parent.is_collapsed() { return }
-  reach = point.distance_to(center) / parent.scale
+  reach = point.distance_to(pivot) / parent.scale
   scene.change_layer(id, layer => {
-    full_reach = F64(layer.look.width).hypot(F64(layer.look.height)) / 2.0
+    full_reach = scale_handle(layer, Pose {}).distance_to(layer.pivot())
     layer.set(:scale, frame, (100.0 * reach / full_reach).round())
   })
 }

@@ -1,4 +1,5 @@
 import colors
+import ./origin { Origin, named_point }
 import ./regroup
 import ./scene { box, outline }
 import ./track { Track, pinned, track_of }
@@ -52,6 +53,45 @@ test "a layer that a tiny parent has taken past the fields' limits doesn't jump 
 
 type Wide = Int where 1 <= it <= 200
 type Zoom = Int where 10 <= it <= 400
+
+// A layer whose id is 2, inside another that's scaled about another origin.
+data Nested { width: Wide, height: Wide, zooms: [Zoom; 2], origins: [Origin; 2] }
+
+fn Nested.scene(self) -> Scene {
+  var scene = Scene(), parent: Id? = none
+  for i in 0..2 {
+    look = Look { width: @width, height: @height, origin: @origins[i] }
+    layer = Layer { ..box("card", x: 30.0, y: -7.0), look, scale: Track(F64(@zooms[i])) }
+    parent = scene.add(layer, Place { parent })
+  }
+
+  scene
+}
+
+test "the Resize handle follows the pointer to the nearest size, from any origin" (
+  nested: Nested,
+  by: (u8, u8),
+) {
+  var scene = nested.scene()
+  start = (try scene.area_at(2, 0)).far_corner()
+  pull = Point { x: F64(by.0) / 8.0, y: F64(by.1) / 8.0 }
+  resize(edit scene, 2, pull, 0)
+  end = (try scene.area_at(2, 0)).far_corner()
+  half_pixel = max(scene.pose_at(1, 0).scale, scene.pose_at(2, 0).scale) / 2.0 + 1e-6
+  expect end.x.is_near(start.x + pull.x, half_pixel) and end.y.is_near(start.y + pull.y, half_pixel)
+}
+
+test "dragging the Scale handle to where it would be at some scale gives that scale" (
+  nested: Nested,
+  wanted: Zoom,
+) {
+  var scene = nested.scene()
+  goal = Nested { ..nested, zooms: [nested.zooms[0], wanted] }.scene()
+  (layer, pose) = (try goal.layer(2), goal.pose_at(2, 0))
+  expect scale_handle(layer, pose).distance_to(pose.outward(named_point(layer))) > 0.0
+  scale_to(edit scene, 2, scale_handle(layer, pose), 0)
+  expect scene == goal
+}
 
 // `color` is none for that of a new box.
 data Host { width: Wide, height: Wide, color: (u8, u8, u8)? }

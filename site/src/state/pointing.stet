@@ -73,9 +73,16 @@ fn press_of(event: PointerEvent) -> Press? {
 fn gesture_at(point: Point) -> Gesture {
   if @tool is some(kind) { return :draw(kind) }
   hit = staging.layer_at(document.scene, point, playback.frame)
-  if selection.id is some(id) and document.scene.area_at(id, playback.frame) is some(area) {
-    if point.distance_to(area.far_corner()) <= handle_reach { return :resize(id) }
-    if point.distance_to(area.corner()) <= handle_reach { return :scale(id) }
+  if selection.layer is some(layer) {
+    (id, pose) = (layer.id, document.scene.pose_at(layer.id, playback.frame))
+    area = layer.area(pose)
+    to_resize = point.distance_to(area.far_corner())
+    to_scale = point.distance_to(staging.scale_handle(layer, pose))
+
+    // Top left puts both handles on one edge, where on a thin layer either is within reach.
+    prefers_scale = layer.look.origin == :top_left and to_scale < to_resize
+    if to_resize <= handle_reach and not prefers_scale { return :resize(id) }
+    if to_scale <= handle_reach { return :scale(id) }
     if area.has(point) and not covers(hit, id) { return :slide(id) }
   }
 

@@ -18,6 +18,7 @@
 .outline, .handle { stroke: #6a58f5; stroke-width: 1.5; vector-effect: non-scaling-stroke }
 .outline { fill: none }
 .handle { fill: #fff; cursor: nwse-resize }
+.rightward { cursor: nesw-resize }
 .origin { fill: none; stroke: #6a58f5; stroke-width: 1.5; pointer-events: none }
 .origin path { vector-effect: non-scaling-stroke; stroke-linecap: round }
 .halo { stroke: #fff; stroke-width: 3.5 }

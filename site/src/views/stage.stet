@@ -2,6 +2,7 @@ import ../rules/layer { Layer }
 import ../rules/numbers { short }
 import ../rules/pose { Point, Pose }
 import ../rules/scene { stage_height, stage_width }
+import ../rules/staging { scale_handle }
 import ../state/document
 import ../state/playback
 import ../state/pointing
@@ -45,11 +46,13 @@ pub view Stage() {
 
 view Handles(layer: Layer, pose: Pose) {
   area = layer.area(pose)
-  corner = area.far_corner()
+  (knob, corner) = (scale_handle(layer, pose), area.far_corner())
 
   <rect class="outline" x={area.x} y={area.y} width={area.width} height={area.height}/>
   if layer.look.origin != :center { <OriginMark at={pose.outward(layer.pivot())}/> }
-  <circle class="handle" cx={area.x} cy={area.y} r="5.5"><title>"Scale"</title></circle>
+  <circle class="handle" class.rightward={knob.x > area.x} cx={knob.x} cy={knob.y} r="5.5">
+    <title>"Scale"</title>
+  </circle>
   <rect class="handle" x={corner.x - 5.0} y={corner.y - 5.0} width="10" height="10">
     <title>"Resize"</title>
   </rect>
