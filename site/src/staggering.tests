@@ -1,5 +1,7 @@
+import json
 import test_tabs { css, open_tab }
-import ./helpers { go_to, keyframes, select, transform_of }
+import ./helpers { go_to, keyframes, saved_scene, select, transform_of }
+import ./rules/stagger { trio }
 
 with test_tabs
 
@@ -26,4 +28,21 @@ test "the dialog offers the list that's inside the selection, and Cancel changes
   tab.type("Gap", "9")
   tab.click("Cancel")
   expect tab.is_disabled("Undo")
+}
+
+test "an item at 100% takes the origin of a Scale move, and one Undo takes it back" {
+  tab = open_tab("/")
+  tab.store(:unsent, "scene", json.encode(trio()))
+  select(tab, "A")
+  tab.click("Stagger")
+  tab.click("Stagger 3 layers")
+  go_to(tab, 9)
+  expect transform_of(tab, "B") == "translate(0 60) scale(0.5)"
+  for (name, origin) in [("B", "left"), ("C", "center")] {
+    select(tab, name)
+    expect tab.value("Origin") == origin
+  }
+
+  tab.click("Undo")
+  expect saved_scene(tab) == trio()
 }

@@ -93,7 +93,8 @@ spec fn Stagger.fits(self, cue: Cue, model: Layer, property: Property) -> Bool {
     and every key in source.keys { 0 <= key.frame + cue.delay(model) <= last_frame }
 }
 
-// Replaces each item's keyframes for the properties that the model animates, and no others.
+// Replaces each item's keyframes for the properties that the model animates, and no others. A Scale
+// move brings its origin along.
 pub fn Stagger.apply(self, edit scene: Scene) {
   claim if fails { identical(scene, old scene) }
   claim succeeds
@@ -110,7 +111,7 @@ pub fn Stagger.apply(self, edit scene: Scene) {
   claim @spares_the_rest(old scene, scene)
 
   model = scene.layer(@model) else fail gone
-  (cues, properties) = (@cues(scene), model.animated())
+  (cues, properties, scales) = (@cues(scene), model.animated(), model.scale.moves())
   var changed = scene
   for at, cue in cues {
     invariant @spares_the_rest(scene, changed)
@@ -125,9 +126,19 @@ pub fn Stagger.apply(self, edit scene: Scene) {
         else fail Refusal { reason: "That wouldn't fit. A scene lasts at most ten seconds." }
       changed.change_layer(cue.item.id, item => item.track(property) = track)
     }
+
+    if scales and @rests_at_full_size(cue.item) {
+      changed.change_layer(cue.item.id, item => item.look.origin = model.look.origin)
+    }
   }
 
   scene = changed
+}
+
+// At any other size, a new origin would move the item from its place. This allows for the rounding
+// that comes of a new parent.
+fn Stagger.rests_at_full_size(self, item: Layer) -> Bool {
+  item.scale.value_at(@rest.frame).is_near(100.0, 1e-6)
 }
 
 spec fn Stagger.spares_the_rest(self, before: Scene, after: Scene) -> Bool {

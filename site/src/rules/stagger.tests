@@ -1,4 +1,6 @@
 import ./curve { Curve, Preset }
+import ./origin { Origin }
+import ./regroup
 import ./scene { Place, box }
 import ./sketches { Early, Pick, Reworks, Sketch, reworked, scene_of }
 import ./track { pinned, track_of }
@@ -140,6 +142,76 @@ test "an item shows all of a fade, and rests as near its own opacity as that all
   expect resting.is_near(F64(own), 1e-6)
     or (resting < F64(own) and shown.any(value => value.is_near(100.0, 1e-6)))
   expect scene.layers[0].opacity == fade
+}
+
+// A grows from its left. B is still at 100%, and C at 80%. Their ids are 1 to 3.
+pub fn trio() -> Scene {
+  var scene = Scene(), first = box("A")
+  (first.look.origin, first.scale) = (:left, track_of([(0, 0.0), (12, 100.0)]))
+  scene.add(first)
+  scene.add(box("B", y: 50.0))
+  scene.add(Layer { ..box("C", y: 100.0), scale: Track(80.0) })
+  scene
+}
+
+fn origins_after(stagger: Stagger, take scene: Scene) -> List<Origin> {
+  stagger.apply(edit scene)
+  scene.layers.map(layer => layer.look.origin)
+}
+
+expect origins_after(Stagger { model: 1, rest: each(Rest.all) }, trio()) == [:left, :left, :center]
+
+test "a fade spreads no origin, even beside Scale keyframes that only hold" {
+  var scene = trio()
+  scale = each(Track(100.0), track_of([(0, 100.0)]), track_of([(0, 100.0), (12, 100.0)]))
+  scene.change_layer(1, it => (it.scale, it.opacity) = (scale, track_of([(0, 0.0), (12, 100.0)])))
+  expect origins_after(Stagger { model: 1 }, scene) == [:left, :center, :center]
+}
+
+test "Center is spread like any other origin, but only to the list's own items" {
+  var scene = trio()
+  scene.add(box("inside C"), Place { parent: 3 })
+  for id in 1..=4 {
+    scene.change_layer(id, it => it.look.origin = if id == 1 { :center } else { :top })
+  }
+
+  expect origins_after(Stagger { model: 1 }, scene) == [:center, :center, :top, :top]
+}
+
+test "an item that has its own Scale move rests at the end that was chosen" {
+  var scene = trio()
+  scene.change_layer(2, it => it.scale = track_of([(0, 100.0), (12, 40.0)]))
+  scene.change_layer(3, it => it.scale = track_of([(0, 40.0), (12, 100.0)]))
+  expect origins_after(Stagger { model: 1 }, scene) == [:left, :center, :left]
+  expect origins_after(Stagger { model: 1, rest: :leaving }, scene) == [:left, :left, :center]
+}
+
+test "an item that a new parent has left a rounding off 100% still takes the origin" {
+  var scene = trio()
+  parent = scene.add(Layer { ..box("holder"), scale: Track(107.0) })
+  regroup.reparent(edit scene, 2, Place { parent }, 0)
+  regroup.reparent(edit scene, 2, Place { before: 3 }, 0)
+  scene.remove(parent)
+  expect scene.layers[1].scale.still != 100.0
+  expect origins_after(Stagger { model: 1 }, scene) == [:left, :left, :center]
+}
+
+test "whichever origins are spread, every layer rests where it did" (
+  sketches: [Sketch; 5],
+  is_full_size: [Bool; 5],
+  chosen: Pick,
+  rest: Rest,
+) {
+  var before = scene_of(sketches, (id, _) => id == chosen)
+  for id in 1..=5 {
+    if is_full_size[id - 1] {
+      before.change_layer(id, it => it.set(:scale, rest.frame, 100.0))
+    }
+  }
+
+  var after = copy before
+  Stagger { model: chosen, gap: 0, rest }.apply(edit after)
+  expect every id in 1..=5 { regroup.is_in_place(before, after, id, rest.frame) }
 }
 
 test "items that are leaving start where they were" {

@@ -65,6 +65,11 @@ pub fn Track.value_at(self, frame: Frame) -> Amount {
   key.part_until(next).value_after(frame - key.frame)
 }
 
+// Whether its value ever changes. Keyframes may only hold it.
+pub fn Track.moves(self) -> Bool {
+  any frame in 1..=last_frame { @value_at(frame) != @value_at(0) }
+}
+
 // Whether the keyframe at this position only splits a move, so that neither half has been edited.
 pub fn Track.is_split(self, at: Int) -> Bool {
   0 < at < @keys.size - 1
