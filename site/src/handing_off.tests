@@ -1,6 +1,6 @@
-import test_tabs { css, open_tab }
+import test_tabs { BrowserTab, css, open_tab }
 import extra/data_table/clipboard_text
-import ./helpers { copied_css, go_to }
+import ./helpers { copied_css, go_to, select }
 
 with test_tabs
 
@@ -61,4 +61,40 @@ test "the stylesheet's layout can be chosen, and outlasts a look at another tab"
   expect tab.attribute("Where it starts", "aria-pressed") == "true"
   expect copied_css(tab).starts_with("/* Lay each element out where it starts.")
   expect copied_css(tab).contains(`100% { translate: 0 -80px; }`) and tab.is_disabled("Undo")
+}
+
+// The table's rows, and the CSS from each layout.
+fn handed_off(tab: BrowserTab) -> (List<Text>, List<Text>) {
+  tab.click("Handoff table")
+  table = tab.texts(css("tbody tr"))
+  tab.click("CSS")
+  sheets = ["Where it ends", "Where it starts"].map(layout => {
+    tab.click(layout)
+    copied_css(tab)
+  })
+
+  (table, sheets)
+}
+
+test "an origin changes only its layer's Scale row and rule, and outlasts Pace" {
+  set_time_limit(120s)
+  tab = open_tab("/")
+  (old_table, old_sheets) = handed_off(tab)
+  tab.type("Origin", "Top")
+  select(tab, "Row 1")
+  tab.type("Origin", "Left")
+  (table, sheets) = handed_off(tab)
+  expect table == old_table.map(row => row.replace("Dialog Scale", "Dialog Scale from top"))
+  expect table.has("Dialog Scale from top 70% 100% 0 ms 500 ms cubic-bezier(0.4, 0, 0.2, 1)")
+  ending = "dialog-opacity 200ms 0ms both;\n"
+  expect sheets != old_sheets
+    and sheets == old_sheets.map(it => it.replace(ending, ending + "  transform-origin: top;\n"))
+
+  tab.click("Pace")
+  tab.click("Reverse")
+  tab.click("Apply")
+  tab.click("Handoff table")
+  expect tab.texts(css("tbody tr"))
+    .has("Dialog Scale from top 100% 70% 300 ms 500 ms cubic-bezier(0.8, 0, 0.6, 1)")
+  expect tab.texts(css("tbody .tint-scale")) == ["Scale", "Scale from top"]
 }

@@ -2,7 +2,7 @@
 import fields
 import extra/data_table/clipboard_text
 import ./curve { Curve, Preset }
-import ./layer { Id, Layer, Property }
+import ./layer { Layer, Property }
 import ./move { Frame, Part, milliseconds }
 import ./numbers { blend, short }
 import ./scene { Scene }
@@ -47,10 +47,12 @@ fn Step.follows(self, values: [F64], property: Property) -> Bool {
   }
 }
 
-// A line of the table. `delay` and `duration` are in milliseconds.
+// A line of the table. `property` is how `animates` is written there. `delay` and `duration` are in
+// milliseconds.
 pub data Row {
   id: Text,
   layer: Text,
+  animates: Property,
   property: Text,
   from: Text,
   to: Text,
@@ -97,7 +99,7 @@ pub fn rows(scene: Scene) -> List<Row> {
     layer = scene.layers[at]
     for property in Property.all {
       found.append(
-        steps(layer.track(property), property).map(step => row_of(layer.id, title, property, step))
+        steps(layer.track(property), property).map(step => row_of(layer, title, property, step))
       )
     }
   }
@@ -105,11 +107,17 @@ pub fn rows(scene: Scene) -> List<Row> {
   found.sorted_by(row => row.delay)
 }
 
-fn row_of(layer: Id, title: Str, property: Property, step: Step) -> Row {
+fn row_of(layer: Layer, title: Str, property: Property, step: Step) -> Row {
+  origin = layer.look.origin
   Row {
-    id: "{layer} {property.name} {step.start}",
+    id: "{layer.id} {property.name} {step.start}",
     layer: title,
-    property: property.label,
+    animates: property,
+    property: if property == :scale and origin != :center {
+      "Scale from {origin.css}"
+    } else {
+      property.label
+    },
     from: short(step.from),
     to: short(step.to),
     unit: property.unit,

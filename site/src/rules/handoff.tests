@@ -1,5 +1,6 @@
 import ./examples { Example }
 import ./move { Amount, last_frame }
+import ./origin { Origin, menu }
 import ./pace { Pace }
 import ./scene { Place, box }
 import ./sketches { Early, Reworks, Sketch, reworked, scene_of }
@@ -33,6 +34,17 @@ test "a spreadsheet gets bare numbers, but never a formula" {
     "Layer\tProperty\tFrom\tTo\tUnit\tDelay (ms)\tDuration (ms)\tEasing",
     "{cell}\tX\t-40\t0\tpx\t0\t500\tlinear",
   ]
+}
+
+test "a Scale row names its origin in both copies" {
+  (origin, property) = each(
+    (Origin.top_left, "Scale from top left"),
+    (Origin.bottom, "Scale from bottom"),
+    (Origin.center, "Scale"),
+  )
+  table = rows(menu(origin))
+  expect as_markdown(table).lines()[2] == "| Menu | {property} | 50% | 100% | 0 | 200 | linear |"
+  expect as_spreadsheet(table).lines()[1] == "Menu\t{property}\t50\t100\t%\t0\t200\tlinear"
 }
 
 pub fn sliding(name: Str) -> Layer { Layer { ..box(name), x: track_of([(0, 0.0), (6, 10.0)]) } }
@@ -208,7 +220,10 @@ fn expect_table_retraces(scene: Scene) {
 
   for layer in scene.layers {
     for property in Property.all {
-      moves = copied.filter(row => row.layer == layer.name and row.property == property.label)
+      origin = layer.look.origin.label.lower_ascii()
+      from = if property == :scale and origin != "center" { " from {origin}" } else { "" }
+      moves =
+        copied.filter(row => row.layer == layer.name and row.property == property.label + from)
       expect every i in 1..moves.size { moves[i - 1].end <= moves[i].start }
       for frame in 0..=scene.length() {
         played = play(moves, F64(frame)) else layer.shown_at(property, 0).round_to(2)

@@ -3,6 +3,7 @@ import ./handoff { Step, steps, titles }
 import ./layer { Layer, Property }
 import ./move { Frame, milliseconds }
 import ./numbers { short }
+import ./origin { Origin }
 import ./scene { Scene }
 
 // Where a developer puts each element before animating it. A close needs `start`.
@@ -20,11 +21,14 @@ pub fn write(scene: Scene, layout: Layout = :end) -> Text {
   var blocks: List<Text> = [preface], taken = List<Text>()
   for at, title in titles(scene) {
     name = class_name(title, taken)
-    animations = animations_of(scene.layers[at], name, layout)
+    layer = scene.layers[at]
+    animations = animations_of(layer, name, layout)
     if animations.is_empty() { continue }
 
     // A class keeps only a title's ASCII letters and digits, which may not say whose it is.
-    blocks.push("/* {title.replace("*/", "* /")} */\n{class_rule(name, animations)}")
+    blocks.push(
+      "/* {title.replace("*/", "* /")} */\n{class_rule(name, layer.look.origin, animations)}"
+    )
     blocks.append(animations.map(animation => animation.keyframes()))
     taken.push(name)
   }
@@ -60,7 +64,7 @@ fn animations_of(layer: Layer, name: Str, layout: Layout) -> List<Animation> {
   })
 }
 
-fn class_rule(name: Str, animations: [Animation]) -> Text {
+fn class_rule(name: Str, origin: Origin, animations: [Animation]) -> Text {
   var lines: List<Text> = [
     "animation:\n    {animations.map(it => it.shorthand()).join(",\n    ")};",
   ]
@@ -69,6 +73,10 @@ fn class_rule(name: Str, animations: [Animation]) -> Text {
   if animations.count(it => it.property is :x | :y) == 2 {
     modes = animations.map(it => if it.property is :x | :y { "add" } else { "replace" })
     lines.push("animation-composition: {modes.join(", ")};")
+  }
+
+  if origin != :center and animations.any(it => it.property == :scale) {
+    lines.push("transform-origin: {origin.css};")
   }
 
   block(".{name}", lines)

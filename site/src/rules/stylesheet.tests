@@ -1,7 +1,8 @@
 import ./handoff { opening, rows, sliding }
+import ./origin { menu }
 import ./scene { Place, box }
 import ./sketches { Pick }
-import ./track { track_of }
+import ./track { Track, track_of }
 
 test "each animated property is one animation, with its holds" {
   expect write(opening())
@@ -43,6 +44,20 @@ test "moves across and down are added together" {
   slide = track_of([(0, 0.0), (6, 10.0)])
   scene.add(Layer { ..box("card"), x: slide, y: slide, scale: slide })
   expect write(scene).contains("animation-composition: add, add, replace;")
+}
+
+test "a layer that scales gets its origin, unless that's Center" {
+  origin = each(Origin.all)
+  rule = try write(menu(origin)).cut_text("both;\n").1?.cut('}').0
+  words = origin.label.lower_ascii()
+  expect rule == if origin == :center { "" } else { "  transform-origin: {words};\n" }
+}
+
+test "a layer with no Scale row is handed off the same, whatever its origin" {
+  var scene = opening()
+  scale = each(Track(80.0), track_of([(0, 80.0), (9, 80.0)]), track_of([(0, 80.0), (9, 80.001)]))
+  scene.change_layer(1, layer => (layer.look.origin, layer.scale) = (:top_left, scale))
+  expect write(scene) == write(opening()) and rows(scene) == rows(opening())
 }
 
 const clashing_names: List<Text> = ["Row", "row", "Row 2", "Row, in Row", "Row (no. 1)", "行", "列"]
