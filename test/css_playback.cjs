@@ -15,25 +15,24 @@ const tolerance = 0.25;
 const slack = 0.5;
 
 // This runs in the browser. It gives a square the class, and returns the range that each property
-// passes through within `slack` of each time.
-function play(css, className, times, slack) {
+// passes through within `slack` of each time. X and Y are read from a dot on the editor's origin, so
+// they're only right if the CSS scales about that same point.
+function play(css, className, origin, times, slack) {
   const sheet = Object.assign(document.createElement("style"), { textContent: css });
   const square = Object.assign(document.createElement("div"), { className });
-  square.style.cssText = "position: fixed; left: -50px; top: -50px; width: 100px; height: 100px";
+  const dot = square.appendChild(document.createElement("div"));
+  const [x, y] = origin.map((share) => 100 * share);
+  square.style.cssText = `position: fixed; left: ${-x}px; top: ${-y}px; width: 100px; height: 100px`;
+  dot.style.cssText = `position: absolute; left: ${x}px; top: ${y}px`;
   document.body.replaceChildren(sheet, square);
   const animations = square.getAnimations();
   for (const animation of animations) animation.pause();
 
   function readAt(time) {
     for (const animation of animations) animation.currentTime = time;
-    const box = square.getBoundingClientRect();
+    const box = dot.getBoundingClientRect();
     const { scale, opacity } = getComputedStyle(square);
-    return [
-      box.x + box.width / 2,
-      box.y + box.height / 2,
-      scale === "none" ? 100 : 100 * scale,
-      100 * opacity,
-    ];
+    return [box.x, box.y, scale === "none" ? 100 : 100 * scale, 100 * opacity];
   }
 
   // A value can turn sharply at a keyframe, or halfway to the next if its curve is vertical there,
@@ -108,9 +107,9 @@ async function check(cases, call) {
   const { sessionId } = await call("Target.attachToTarget", { targetId, flatten: true });
   for (const { name, layout, css, elements } of cases) {
     if (elements.length === 0) throw new Error(`Nothing moves in ${name}.`);
-    for (const { class_name: className, shown } of elements) {
+    for (const { class_name: className, origin, shown } of elements) {
       const times = shown.map((_, frame) => (frame * 1000) / 60);
-      const expression = `(${play})(...${JSON.stringify([css, className, times, slack])})`;
+      const expression = `(${play})(...${JSON.stringify([css, className, origin, times, slack])})`;
       const ran = await call("Runtime.evaluate", { expression, returnByValue: true }, sessionId);
       if (ran.exceptionDetails) throw new Error(ran.result.description);
       for (const difference of differences(shown, ran.result.value, layout)) {
