@@ -1,8 +1,7 @@
 header {
   display: flex;
-  flex-wrap: wrap;
   align-items: center;
-  gap: 4px 10px;
+  gap: 10px;
   padding: 7px 12px;
   border-bottom: 1px solid var(--line);
 }
@@ -20,6 +19,15 @@ img { width: 26px; height: 26px }
 /* The buttons' labels need the title's room. */
 @media (width < 900px) {
   h1 span { display: none }
+}
+
+/* Buttons are larger on a touch screen, so the title goes sooner, and then the tools' labels. */
+@media (any-pointer: coarse) and (width < 1100px) {
+  h1 span { display: none }
+}
+
+@media (any-pointer: coarse) and (width < 940px) {
+  .tools :global(.wide-only) { display: none }
 }
 
 @media (width < 700px) {

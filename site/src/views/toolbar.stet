@@ -23,7 +23,7 @@ pub view Toolbar() {
 }
 
 view Tools() {
-  <div class="cluster" role="group" aria-label="Tools">
+  <div class="cluster tools" role="group" aria-label="Tools">
     <CommandButton
       command={:select_tool}
       icon={icons.mouse_pointer_2}
