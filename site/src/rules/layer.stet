@@ -155,6 +155,18 @@ pub fn Layer.key_frames(self) -> List<Frame> {
 
 // Where its origin is, in its own pixels.
 pub fn Layer.pivot(self) -> Point {
+  claim result.x == match @look.origin {
+    :top_left | :left | :bottom_left => 0.0
+    :top | :center | :bottom => F64(@look.width) / 2.0
+    :top_right | :right | :bottom_right => F64(@look.width)
+  }
+
+  claim result.y == match @look.origin {
+    :top_left | :top | :top_right => 0.0
+    :left | :center | :right => F64(@look.height) / 2.0
+    :bottom_left | :bottom | :bottom_right => F64(@look.height)
+  }
+
   Point { x: F64(@look.width) * @look.origin.across, y: F64(@look.height) * @look.origin.down }
 }
 
@@ -167,6 +179,24 @@ pub fn Layer.pose_at(self, frame: Frame) -> Pose {
     scale,
     opacity: @shown_at(:opacity, frame) / 100.0,
   }
+}
+
+// Where the origin is in the parent depends on X and Y, and not on the scale.
+pub proof fn origin_stays(layer: Layer, frame: Frame) {
+  spec drawn = layer.pose_at(frame).outward(layer.pivot())
+  claim drawn.x.is_near(layer.shown_at(:x, frame) + layer.pivot().x, 1e-6)
+  claim drawn.y.is_near(layer.shown_at(:y, frame) + layer.pivot().y, 1e-6)
+
+  percent = layer.shown_at(:scale, frame)
+  pivot_stays(layer.shown_at(:x, frame), layer.pivot().x, percent)
+  pivot_stays(layer.shown_at(:y, frame), layer.pivot().y, percent)
+}
+
+proof fn pivot_stays(start: Amount, pivot: F64, percent: Amount) {
+  require 0.0 <= pivot <= 4000.0
+
+  spec scale = percent / 100.0
+  claim (start + pivot * (1.0 - scale) + scale * pivot).is_near(start + pivot, 1e-6)
 }
 
 // What the layer covers when it has this pose.

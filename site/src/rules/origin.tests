@@ -3,7 +3,7 @@ import ./move { Frame }
 import ./numbers { short }
 import ./pose { Point }
 import ./scene { Scene }
-import ./sketches { Pick, Sketch, scene_of, sketch_frames }
+import ./sketches { Early, Pick, Sketch, scene_of, sketch_frames }
 import ./track { track_of }
 
 // It's 200 by 240, at (100, 100), and grows evenly from half its size in 12 frames.
@@ -67,5 +67,17 @@ test "while only a layer's scale changes, its origin stays on the same point of 
   wanted = scene.pose_at(scene.parent(pick), 0).outward(at_full_size)
   for frame in 0..=sketch_frames {
     expect scene.pose_at(pick, frame).outward(point).distance_to(wanted) < 1e-6
+  }
+}
+
+test "with Center, a layer has exactly the pose that it had before there were origins" (
+  sketches: [Sketch; 5],
+  frame: Early,
+) {
+  for sketched in scene_of(sketches, (_, _) => true).layers {
+    layer = Layer { ..sketched, look: Look { ..sketched.look, origin: :center } }
+    (pose, shrink) = (layer.pose_at(frame), 1.0 - layer.shown_at(:scale, frame) / 100.0)
+    expect pose.x == layer.shown_at(:x, frame) + F64(layer.look.width) * shrink / 2.0
+    expect pose.y == layer.shown_at(:y, frame) + F64(layer.look.height) * shrink / 2.0
   }
 }

@@ -1,7 +1,8 @@
 // Spreading one layer's move across the list that it's in.
-import ./layer { Id, Layer, Property }
+import ./layer { Id, Layer, Look, Property }
 import ./move { Amount, Conversion, Frame, Shift, last_frame }
 import ./numbers { within }
+import ./origin { Origin }
 import ./scene { Refusal, Scene, gone, stage_height }
 import ./track { Track }
 
@@ -107,6 +108,14 @@ pub fn Stagger.apply(self, edit scene: Scene) {
     every cue in @cues(old scene) { @has_moves(scene, cue, model, model.animated()) }
   }
 
+  // With a Scale move, each item that rests at 100% takes the model's origin. No other layer does.
+  claim if succeeds and (old scene).layer(@model) is some(model) {
+    every i, layer in old scene.layers {
+      scene.layers[i].look.origin
+        == if @lists(old scene, layer.id) { @origin_for(layer, model) } else { layer.look.origin }
+    }
+  }
+
   // Other layers and other properties are left alone.
   claim @spares_the_rest(old scene, scene)
 
@@ -116,11 +125,13 @@ pub fn Stagger.apply(self, edit scene: Scene) {
   for at, cue in cues {
     invariant @spares_the_rest(scene, changed)
     invariant every done in cues[..at] { @has_moves(changed, done, model, properties) }
+    invariant @has_origins(scene, changed, cues[..at], model)
 
     for count, property in properties {
       invariant @spares_the_rest(scene, changed)
       invariant every done in cues[..at] { @has_moves(changed, done, model, properties) }
       invariant @has_moves(changed, cue, model, properties[..count])
+      invariant @has_origins(scene, changed, cues[..at], model)
 
       track = @track_for(cue, model, property)
         else fail Refusal { reason: "That wouldn't fit. A scene lasts at most ten seconds." }
@@ -141,15 +152,34 @@ fn Stagger.rests_at_full_size(self, item: Layer) -> Bool {
   item.scale.value_at(@rest.frame).is_near(100.0, 1e-6)
 }
 
-spec fn Stagger.spares_the_rest(self, before: Scene, after: Scene) -> Bool {
-  after.is_like(before) and every i, layer in before.layers {
-    every property: Property {
-      (@lists(before, layer.id)
-          and before.layer(@model) is some(model)
-          and model.track(property).is_animated())
-        or identical(after.layers[i].track(property), layer.track(property))
-    }
+spec fn Stagger.origin_for(self, item: Layer, model: Layer) -> Origin {
+  is_full_size = (item.scale.value_at(@rest.frame) - 100.0).abs() <= 1e-6
+  if model.scale.moves() and is_full_size { model.look.origin } else { item.look.origin }
+}
+
+// Whether these cues' items have the origins that they should, and every other layer has its own.
+spec fn Stagger.has_origins(self, before: Scene, after: Scene, cues: [Cue], model: Layer) -> Bool {
+  every i, layer in before.layers {
+    is_cued = any cue in cues { cue.item.id == layer.id }
+    after.layers[i].look.origin
+      == if is_cued { @origin_for(layer, model) } else { layer.look.origin }
   }
+}
+
+spec fn Stagger.spares_the_rest(self, before: Scene, after: Scene) -> Bool {
+  after.frames == before.frames
+    and after.layers.size == before.layers.size
+    and every i, layer in before.layers {
+      now = after.layers[i]
+      now.is_like(Layer { ..layer, look: Look { ..layer.look, origin: now.look.origin } })
+        and now.depth == layer.depth
+        and every property: Property {
+          (@lists(before, layer.id)
+              and before.layer(@model) is some(model)
+              and model.track(property).is_animated())
+            or identical(now.track(property), layer.track(property))
+        }
+    }
 }
 
 spec fn Stagger.has_moves(

@@ -42,9 +42,7 @@ pub view HandoffTable() {
     <data_table.Table class="moves" table={@table} label="Moves" cards={false}>
       view cell(row, field) {
         match field {
-          "property" => <span class="property tint-{row.animates.name}">
-            {row.property}
-          </span>
+          "property" => <span class="property tint-{row.animates.name}">{row.property}</span>
           "from" => "{row.from}{row.unit}"
           "to" => "{row.to}{row.unit}"
           "delay" => "{row.delay} ms"

@@ -72,7 +72,10 @@ view OriginField(layer: Layer) {
   var is_stepping = false
 
   fn choose(origin: Origin) {
-    if not @is_stepping { return document.change_layer(layer.id, it => it.look.origin = origin) }
+    if not @is_stepping {
+      return document.change_layer(layer.id, it => it.look.origin = origin)
+    }
+
     _ = document.try_out(scene => scene.change_layer(layer.id, it => it.look.origin = origin))
   }
 
