@@ -101,11 +101,14 @@ proof fn opacity_is_carried(track: Track, from: Pose, to: Pose) {
 
   if from.opacity >= 0.01 and to.opacity >= 0.01 {
     conversion = Conversion { times: from.opacity / to.opacity }
+
+    // A fade that isn't capped is small, and so is the ratio.
     opacity_ratio_is_bounded(from.opacity, to.opacity)
     can_convert_within(track, conversion)
     prove every value: Amount {
       if conversion.times < 0.999999 { conversion.apply(value) is not none }
     } by {
+      // One that's capped is only ever made fainter.
       fainter_stays_in_range(value, conversion.times)
     }
   }
