@@ -1,5 +1,5 @@
-import test_tabs { BrowserTab, css, open_blank_tab }
-import ./helpers { go_to, in_tree, keyframes, lane, point_at_frame }
+import test_tabs { BrowserTab, css, open_blank_tab, open_tab }
+import ./helpers { go_to, in_tree, keyframes, lane, point_at_frame, select, selected }
 
 with test_tabs
 
@@ -84,4 +84,27 @@ test "the palette opens from a field, and its own field doesn't swallow a click"
   expect tab.is_focused("Words")
   tab.click("Select Dialog")
   expect tab.value("X") == "99"
+}
+
+test "Escape drops what's typed over a selected keyframe, and only a second one deselects it" {
+  tab = open_tab("/")
+  keyframe = "Dialog Y keyframe on frame 30"
+  tab.click(keyframe)
+  tab.type("Y", "300")
+  tab.press("escape")
+  expect tab.value("Y") == "56" and tab.attribute(keyframe, "aria-pressed") == "true"
+  tab.press("escape")
+  expect tab.attribute(keyframe, "aria-pressed") == "false" and selected(tab) == ["Dialog"]
+  tab.click("Handoff table")
+  expect tab.is_disabled("Undo")
+  expect tab.texts(css("tbody tr")).any(row => row.starts_with("Dialog Y 136px 56px "))
+}
+
+test "Escape drops a length or a frame" {
+  (field, typed) = each(("Length in frames", "120"), ("Frame", "50"))
+  tab = open_tab("/")
+  tab.type(field, typed)
+  tab.press("escape")
+  select(tab, "Title")
+  expect (tab.value("Length in frames"), tab.value("Frame")) == ("60", "18")
 }
