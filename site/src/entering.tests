@@ -1,5 +1,8 @@
-import test_tabs { BrowserTab, css, open_blank_tab, open_tab }
-import ./helpers { go_to, in_tree, keyframes, lane, point_at_frame, select, selected }
+import test_tabs { BrowserTab, css, open_blank_tab, open_tab, role, wait }
+import ./helpers {
+  enter, go_to, in_tree, keyframes, lane, point_at_frame, saved_scene, select, selected,
+}
+import ./rules/examples { Example }
 
 with test_tabs
 
@@ -107,4 +110,85 @@ test "Escape drops a length or a frame" {
   tab.press("escape")
   select(tab, "Title")
   expect (tab.value("Length in frames"), tab.value("Frame")) == ("60", "18")
+}
+
+// What else on the page would like to have Escape.
+type Rival = selected_layer | selected_keyframe | box_tool | tooltip
+
+fn typed_fields(layer: Str) -> List<Str> {
+  own: List<Str> = if layer == "Title" {
+    ["Label name", "Words", "Size"]
+  } else {
+    ["Box name", "Curve", "Radius"]
+  }
+
+  own + ["X", "Y", "Scale", "Opacity", "Width", "Height", "Frame", "Length in frames"]
+}
+
+test "in every field, Escape puts the page back as it was before the entry" {
+  set_time_limit(480s)
+  (layer, rival) = (each("Dialog", "Title"), each(Rival.all))
+  tab = open_tab("/")
+  if layer == "Title" { select(tab, layer) }
+  if rival == :box_tool { tab.click("Box") }
+  if rival == :selected_keyframe {
+    tab.key_down("shift")
+    tab.click("Row 1 keyframe on frame 9")
+    tab.key_up("shift")
+  }
+
+  // A new field has to join the list.
+  fields = typed_fields(layer)
+    + if layer == "Title" and rival == :selected_keyframe { ["Curve"] } else { [] }
+  expect tab.count(css("input:not([type=checkbox], [type=color], [type=file])")) == fields.size
+
+  before = tab.screen()
+  for field in fields {
+    shown = tab.value(field)
+    tab.type(field, if field == "Curve" { "0,0,1,1" } else { "77" })
+    if rival == :tooltip {
+      tab.hover("X keyframe")
+      wait(1s)
+      expect tab.is_visible(role(:tooltip))
+    }
+
+    tab.press("escape")
+    expect tab.value(field) == shown and tab.is_focused(field)
+    tab.hover(css("h1"))
+  }
+
+  tab.focus(css("#stage"))
+  wait(1s)
+  expect tab.screen() == before and saved_scene(tab) is none
+}
+
+test "Escape drops an entry that's blank or no good, and goes back only as far as the last Enter" {
+  tab = open_tab("/")
+  enter(tab, "Width", "300")
+  for (typed, is_tried) in [("", false), ("", true), ("0", false), ("0", true), ("250", false)] {
+    tab.type("Width", typed)
+    if is_tried { tab.press("enter") }
+    tab.press("escape")
+    expect tab.value("Width") == "300" and tab.count(css("input:invalid")) == 0
+  }
+
+  // What was dropped can still be entered, and then there's nothing to drop.
+  enter(tab, "Width", "250")
+  tab.press("escape")
+  expect selected(tab).is_empty() and tab.count(css("[data-kind]")) == 0
+  tab.click("Undo")
+  tab.click("Undo")
+  expect saved_scene(tab) == Example.dialog.scene() and tab.is_disabled("Undo")
+}
+
+test "Escape doesn't bring back a value that another tab has changed" {
+  (first, second) = (open_tab("/"), open_tab("/"))
+  first.type("X", "300")
+  enter(second, "X", "7")
+  edited = saved_scene(second)
+  first.press("1")
+  first.press("escape")
+  expect first.value("X") == "7"
+  select(first, "Title")
+  expect saved_scene(first) == edited
 }
