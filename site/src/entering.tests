@@ -183,12 +183,11 @@ test "Escape drops an entry that's blank or no good, and goes back only as far a
 
 test "Escape doesn't bring back a value that another tab has changed" {
   (first, second) = (open_tab("/"), open_tab("/"))
-  first.type("X", "300")
-  enter(second, "X", "7")
+  first.type("Y", "300")
+  second.click("Linear")
   edited = saved_scene(second)
-  first.press("1")
   first.press("escape")
-  expect first.value("X") == "7"
-  select(first, "Title")
-  expect saved_scene(first) == edited
+  expect first.value("Y") == "88"
+  go_to(first, 30)
+  expect first.value("Y") == "56" and saved_scene(first) == edited
 }

@@ -21,3 +21,34 @@ task leave_field_in_time {
 fn leave_field() {
   if document.active_element is some(focused) and focused.matches("input") { focused.blur() }
 }
+
+// Each field outside a dialog has a `data-shown`, which is what it shows when nothing is typed.
+task drop_at_escape {
+  // This hears Escape before a tooltip or a shortcut can.
+  window.on_keydown(
+    event => if event.key == "Escape" and not event.is_composing and drop_entry() {
+      event.prevent_default()
+      event.stop_immediate_propagation()
+    },
+    capture: true,
+  )
+
+  // If another tab changed the value during an entry, the browser takes putting it back for a
+  // change.
+  window.on_change(
+    event => if event.target?.as<HTMLInputElement>() is some(field)
+        and field.value == field.get_attribute("data-shown") {
+      event.stop_immediate_propagation()
+    },
+    capture: true,
+  )
+}
+
+// Returns whether there was an entry to drop.
+fn drop_entry() -> Bool {
+  field = document.active_element?.as<HTMLInputElement>() else return false
+  typed = field.value
+  field.value = field.get_attribute("data-shown") else return false
+  field.set_custom_validity("")
+  field.value != typed
+}

@@ -45,6 +45,7 @@ pub view Easing(layer: Layer) {
       "Curve"
       <input
         value={curve.numbers()}
+        data-shown={curve.numbers()}
         spellcheck="false"
         on.focus={playback.pause()}
         on.change={enter(value)}

@@ -22,7 +22,12 @@ view Details(layer: Layer) {
   <section class="identity">
     <label>
       "{layer.kind.label} name"
-      <input value={layer.name} maxlength="60" on.change={arranging.rename(layer.id, value)}/>
+      <input
+        value={layer.name}
+        data-shown={layer.name}
+        maxlength="60"
+        on.change={arranging.rename(layer.id, value)}
+      />
     </label>
     <ParentField id={layer.id}/>
   </section>
@@ -73,6 +78,7 @@ view PropertyField(layer: Layer, property: Property) {
       type="number"
       step="any"
       value={@shown}
+      data-shown={@shown}
       on.focus={playback.pause()}
       on.change={keyframing.set_value(layer.id, property, value)}
     />

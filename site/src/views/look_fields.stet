@@ -15,6 +15,7 @@ pub view LookFields(layer: Layer) {
         <input
           id="words"
           value={look.words}
+          data-shown={look.words}
           placeholder={layer.name}
           maxlength="200"
           on.change={restyle(it => it.words = value)}
@@ -25,6 +26,7 @@ pub view LookFields(layer: Layer) {
         <input
           type="number"
           value={look.font_size}
+          data-shown={look.font_size}
           on.change={restyle(it => it.font_size = value)}
         />
       </label>
@@ -32,7 +34,12 @@ pub view LookFields(layer: Layer) {
     if layer.kind == :box {
       <label class="field">
         "Radius"
-        <input type="number" value={look.radius} on.change={restyle(it => it.radius = value)}/>
+        <input
+          type="number"
+          value={look.radius}
+          data-shown={look.radius}
+          on.change={restyle(it => it.radius = value)}
+        />
       </label>
     }
     if layer.kind != :group {
@@ -41,11 +48,22 @@ pub view LookFields(layer: Layer) {
       </label>
     }
     <label class="field">
-      "Width" <input type="number" value={look.width} on.change={restyle(it => it.width = value)}/>
+      "Width"
+      <input
+        type="number"
+        value={look.width}
+        data-shown={look.width}
+        on.change={restyle(it => it.width = value)}
+      />
     </label>
     <label class="field">
       "Height"
-      <input type="number" value={look.height} on.change={restyle(it => it.height = value)}/>
+      <input
+        type="number"
+        value={look.height}
+        data-shown={look.height}
+        on.change={restyle(it => it.height = value)}
+      />
     </label>
     <OriginField layer={layer}/>
     match layer.kind {

@@ -23,6 +23,7 @@ pub view Transport() {
         aria-label="Frame"
         inputmode="numeric"
         value={playback.frame}
+        data-shown={playback.frame}
         on.focus={playback.pause()}
         on.change={playback.go_to(value)}
       />
@@ -31,6 +32,7 @@ pub view Transport() {
         aria-label="Length in frames"
         inputmode="numeric"
         value={document.length}
+        data-shown={document.length}
         on.change={set_length(value)}
       />
     </span>
