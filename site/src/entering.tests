@@ -191,3 +191,29 @@ test "Escape doesn't bring back a value that another tab has changed" {
   go_to(first, 30)
   expect first.value("Y") == "56" and saved_scene(first) == edited
 }
+
+fn press_with(tab: BrowserTab, target: Str, is_finger: Bool) {
+  if is_finger { tab.tap(target) } else { tab.click(target) }
+}
+
+test "a diamond keeps the value that was just typed, and removes it at the next press" {
+  set_time_limit(120s)
+  is_finger = each(false, true)
+  tab = open_tablet("tablet")
+  tab.click("Scene")
+  tab.click("New, empty scene")
+  tab.press("shift+b")
+  tab.click("Handoff table")
+  tab.type("X", "100")
+  press_with(tab, "X keyframe", is_finger)
+  go_to(tab, 30)
+  for typed in ["300", "250"] {
+    tab.type("X", typed)
+    press_with(tab, "X keyframe", is_finger)
+    expect tab.texts(css("tbody tr"))
+      == ["Box 1 X 100px {typed}px 0 ms 500 ms cubic-bezier(0.4, 0, 0.2, 1)"]
+  }
+
+  press_with(tab, "X keyframe", is_finger)
+  expect saved_scene(tab)?.key_frames() == [0]
+}
