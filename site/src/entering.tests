@@ -3,6 +3,9 @@ import ./helpers {
   enter, go_to, in_tree, keyframes, lane, point_at_frame, saved_scene, select, selected,
 }
 import ./rules/examples { Example }
+import ./rules/layer { Property }
+import ./rules/move { Amount, Frame }
+import ./rules/track { pinned }
 
 with test_tabs
 
@@ -216,4 +219,69 @@ test "a diamond keeps the value that was just typed, and removes it at the next 
 
   press_with(tab, "X keyframe", is_finger)
   expect saved_scene(tab)?.key_frames() == [0]
+}
+
+type Pressing = mouse | finger | keyboard
+
+fn press_diamond(tab: BrowserTab, property: Property, way: Pressing) {
+  if way != :keyboard {
+    return press_with(tab, "{property.label} keyframe", way == :finger)
+  }
+
+  tab.press("tab")
+  tab.press("enter")
+}
+
+fn dialog_keys(tab: BrowserTab, property: Property) -> List<(Frame, Amount)> {
+  scene = saved_scene(tab) else Example.dialog.scene()
+  dialog =
+    scene.layers.first_where(layer => layer.name == "Dialog") else panic("it's in the example")
+  pinned(dialog.track(property))
+}
+
+// Dialog's X has no keyframes. For the others, these frames are on a keyframe, inside a move and
+// after the last.
+test "a diamond that's pressed straight from its field leaves a keyframe of what was typed" {
+  set_time_limit(480s)
+  way = each(Pressing.all)
+  tab = open_tablet("tablet")
+  for frame in [0, 6, 45] {
+    go_to(tab, frame)
+    for property in Property.all {
+      others = dialog_keys(tab, property).filter(key => key.0 != frame)
+      tab.type(property.label, "{frame + 1}")
+      press_diamond(tab, property, way)
+      expect dialog_keys(tab, property)
+        == (others + [(frame, F64(frame + 1))]).sorted_by(key => key.0)
+    }
+  }
+}
+
+type Detour = enter | escape | blank | click_away | tab_back | other_field | press_twice
+
+test "any other press of a diamond removes the keyframe that's there" {
+  set_time_limit(480s)
+  way = each(Pressing.all)
+  tab = open_tablet("tablet")
+  go_to(tab, 30)
+  for i, detour in Detour.all {
+    tab.type("Y", "{i}")
+    match detour {
+      :enter => tab.press("enter")
+      :escape => for key in ["enter", "9", "escape"] { tab.press(key) }
+      :blank => {
+        tab.press("enter")
+        tab.type("Y", "")
+      }
+      :click_away => press_with(tab, css("h1"), way == :finger)
+      :tab_back => tab.press("shift+tab")
+      :other_field => tab.type("X", "5")
+      :press_twice => press_diamond(tab, :y, way)
+    }
+
+    expect dialog_keys(tab, :y).size == 2
+    if way == :keyboard { tab.focus("Y") }
+    press_diamond(tab, :y, way)
+    expect dialog_keys(tab, :y) == [(0, 136.0)]
+  }
 }
