@@ -1,6 +1,12 @@
 // What's typed in a field only reaches the scene when the field is left. That has to come before
 // whatever would move the playhead or remove the field, or the entry is misplaced or lost.
 import browser
+import ../rules/layer { Property }
+
+// The property whose entry was taken by the latest press or key, if any was.
+pub var just_taken: Property? = none
+
+pub fn mark_taken(property: Property?) { @just_taken = property }
 
 // Leaves the field that has the focus, and waits until its entry has been taken.
 pub fn finish() {
@@ -16,6 +22,13 @@ task leave_field_in_time {
   )
 
   window.on_beforeunload(_ => leave_field())
+}
+
+// These come before the press or the key can end an entry. Enter doesn't count, so that Tab and
+// then Enter is one press of a diamond.
+task forget_taken {
+  window.on_pointerdown(_ => @just_taken = none, capture: true)
+  window.on_keydown(event => if event.key != "Enter" { @just_taken = none }, capture: true)
 }
 
 fn leave_field() {

@@ -3,6 +3,7 @@ import ../rules/layer { Id, Property }
 import ../rules/move { Frame, Shift }
 import ../rules/retime
 import ./document
+import ./entries
 import ./playback
 import ./selection
 
@@ -24,11 +25,14 @@ pub fn add_keys_at_playhead() {
   )
 }
 
+// A press that has just ended an entry is for keeping that value, so it never removes a keyframe.
 pub fn toggle_key(id: Id, property: Property) {
   playback.pause()
+  keeps_entry = entries.just_taken == property
+  entries.mark_taken(none)
   document.change_layer(id, layer => {
     edit track = layer.track(property)
-    if track.has_key(playback.frame) {
+    if track.has_key(playback.frame) and not keeps_entry {
       track.remove_key(playback.frame)
     } else {
       track.add_key(playback.frame)
@@ -38,6 +42,7 @@ pub fn toggle_key(id: Id, property: Property) {
 
 pub fn set_value(id: Id, property: Property, value: F64) {
   document.change_layer(id, layer => layer.set(property, playback.frame, value))
+  entries.mark_taken(property)
 }
 
 pub fn delete_selected() {
