@@ -1,8 +1,8 @@
 // The scene that's being edited. Every change goes through here, to be saved and made undoable.
 import storage
-import extra/undo { History }
 import widgets/toasts
 import ../rules/examples { Example }
+import ../rules/history { History, Step }
 import ../rules/layer { Id, Layer }
 import ../rules/scene { Refusal, Scene }
 
@@ -12,7 +12,7 @@ pub fn first_scene() -> Scene { Example.dialog.scene() }
 // there stands in until the first change.
 live older = storage.slot("scene", first_scene())
 live saved = storage.slot("scene", @older.value, area: :unsent, on.outside_change: forget_history())
-var history = History<Scene>.new(max_steps: 200)
+var history = History<Scene>.new(200)
 
 // While something is being dragged, this is what letting go would save.
 var draft: Scene? = none
@@ -36,6 +36,12 @@ pub fn change(make_change: fn(edit Scene) fails Refusal) -> ignorable Bool {
   true
 }
 
+// Undo can bring back the scene that this replaces, however many steps follow.
+pub fn replace_scene(next: Scene) {
+  cancel_drag()
+  save(next, is_replace: true)
+}
+
 // Makes a change in place of the last one that was tried. They're all one step, which lasts until
 // `end_trial` or any other change.
 pub fn try_out(make_change: fn(edit Scene) fails Refusal) -> Bool {
@@ -46,7 +52,7 @@ pub fn try_out(make_change: fn(edit Scene) fails Refusal) -> Bool {
 }
 
 pub fn end_trial() {
-  if @has_trial_step { @history.record(@before_trial) }
+  if @has_trial_step { @history.record(Step { scene: @before_trial }) }
   @trial_start = none
 }
 
@@ -97,10 +103,10 @@ pub fn redo_step() {
   if @history.redo(edit restored) { @saved.set(restored) }
 }
 
-fn save(changed: Scene) {
+fn save(changed: Scene, is_replace: Bool = false) {
   if changed == @saved.value { return }
   end_trial()
-  @history.record(@saved.value)
+  @history.record(Step { scene: @saved.value, is_replace })
   @saved.set(changed)
 }
 

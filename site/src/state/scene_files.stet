@@ -37,10 +37,9 @@ pub action start_from(next: Scene) {
   replace_with(next)
 }
 
-// It's an ordinary change, so Undo brings the previous scene back.
 fn replace_with(next: Scene) {
   previous = copy document.scene
-  document.change(scene => scene = next)
+  document.replace_scene(next)
   @kept_digest.set(digest(document.scene))
   selection.select(selection.star_of(next))
   playback.go_to(if next.layers.is_empty() { 0 } else { playback.opening_frame })
