@@ -133,6 +133,15 @@ test "Undo brings a replaced scene back after more than 200 steps" {
   expect tab.value("X") == "405"
 }
 
+test "an edit in another tab ends Undo, as the notice after a Replace says" {
+  (first, second) = (open_tab("/"), open_tab("/"))
+  choose(first, sheet_item)
+  expect first.is_enabled("Undo")
+    and first.has_text(css("body"), "An edit in another tab ends Undo.")
+  enter(second, "Length in frames", "90")
+  expect first.is_disabled("Undo")
+}
+
 type Start = empty | example | file
 
 fn start(tab: BrowserTab, way: Start) {

@@ -35,7 +35,10 @@ pub fn History.record(edit self, take step: Step<T>) {
 
   @future.clear()
   @past.push(step)
-  if @past.size > @recent { _ = @past.remove(0) }
+
+  // One step has just stopped being recent. Any before it were kept for being a Replace.
+  aged = @past.size - @recent - 1
+  if aged >= 0 and not @past[aged].is_replace { _ = @past.remove(aged) }
 }
 
 // These two return whether there was a step to take.

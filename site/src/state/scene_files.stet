@@ -44,7 +44,9 @@ fn replace_with(next: Scene) {
   selection.select(selection.star_of(next))
   playback.go_to(if next.layers.is_empty() { 0 } else { playback.opening_frame })
   if previous != next {
-    toasts.show("To get your previous scene back, press Undo before you leave.")
+    toasts.show(
+      "To get your previous scene back, press Undo before you leave. An edit in another tab ends Undo."
+    )
   }
 }
 
