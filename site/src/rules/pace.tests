@@ -163,6 +163,55 @@ test "it's the list's real end that has to be within ten seconds" {
   expect paced(list, "9300", "733").key_frames().max() == 599
 }
 
+pub fn growing(name: Str, begin: Frame, end: Frame) -> Layer {
+  Layer { ..box(name), scale: track_of([(begin, 0.0), (end, 100.0)]) }
+}
+
+// Rows that fade in 3 frames apart. `contents` is given the frame on which a row begins.
+pub fn filled_rows(count: Size, contents: fn(Frame) -> List<Layer>) -> Scene {
+  var scene = fading(List.filled_by(count, i => 3 * i))
+  for i in 0..count {
+    for layer in contents(3 * i) {
+      scene.add(layer, Place { parent: i + 1 }) catch _ { panic("there's room") }
+    }
+  }
+
+  scene
+}
+
+// The frames of a row's keyframes, and then those of each layer inside it.
+fn row_frames(scene: Scene, row: Id) -> List<List<Frame>>? {
+  scene.branch(row)?.map(layer => layer.key_frames())
+}
+
+test "an icon that grows on its row's frames stays on them" {
+  scene = paced(filled_rows(12, begin => [growing("Icon", begin, begin + 12)]), "0", "375")
+  expect row_frames(scene, 12) == [[22, 28], [22, 28]]
+  expect rows(scene).reversed()[..2].map(row => (row.delay, row.duration))
+    == [(367, 100), (367, 100)]
+}
+
+test "icons that would begin before the span in the earliest row wait for no row" {
+  scene = paced(filled_rows(12, _ => [growing("Icon", 0, 12)]), "0", "375")
+  for row in 1..=12 {
+    expect row_frames(scene, row) == [[2 * row - 2, 2 * row + 4], [0, 6]]
+  }
+}
+
+test "a dot keeps its place in its row, either way round" {
+  list = filled_rows(10, begin => [growing("Dot", begin + 2, begin + 12)])
+  expect row_frames(paced(list, "0", "333"), 10) == [[18, 24], [19, 24]]
+  expect row_frames(paced(list, "0", "333", is_reversed: true), 1) == [[18, 24], [18, 23]]
+}
+
+test "a list inside an item stays even, and waits for the item" {
+  grid = filled_rows(3, begin => [0, 3, 6].map(it => growing("Cell", begin + it, begin + it + 6)))
+  scene = paced(grid, "0", "150")
+  expect row_frames(scene, 1) == [[0, 6], [0, 3], [2, 5], [4, 7]]
+  expect row_frames(scene, 2) == [[2, 8], [2, 5], [4, 7], [6, 9]]
+  expect row_frames(scene, 3) == [[4, 10], [4, 7], [6, 9], [8, 11]]
+}
+
 test "any scene reversed shows its frames in the opposite order, and comes back" (
   sketches: [Sketch; 5],
   reworks: Reworks,
