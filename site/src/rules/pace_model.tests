@@ -26,8 +26,12 @@ type Reach = everything | parent | all_of(Slot) | fade_of(Slot)
 // them.
 data Item { is_nested: Bool, odd: Pattern?, slot: Slot, cut: Early }
 
-// The ordinary keyframes of one property, by their frames.
-data Line { id: Id, is_nested: Bool, property: Property, frames: List<Int> }
+// The ordinary keyframes of one property, by their frames. `around` is all that its layer is
+// inside.
+data Line { id: Id, around: List<Id>, property: Property, frames: List<Int> }
+
+// An item was stretched as if it were `earlier` frames earlier, and then given a delay.
+data Waited { id: Id, earlier: Int, delay: Int }
 
 fn nearest(frames: Int, duration: Int, span: Int) -> Int {
   if span == 0 {
@@ -41,10 +45,10 @@ fn begin_of(lines: [Line], id: Id) -> Int {
   lines.filter(line => line.id == id).map(line => line.frames[0]).min() else panic("it has a line")
 }
 
-fn shape_of(lines: [Line], id: Id) -> List<(Bool, Property, List<Int>)> {
+fn shape_of(lines: [Line], id: Id) -> List<(List<Id>, Property, List<Int>)> {
   lines
     .filter(line => line.id == id)
-    .map(line => (line.is_nested, line.property, line.frames.map(it => it - begin_of(lines, id))))
+    .map(line => (line.around, line.property, line.frames.map(it => it - begin_of(lines, id))))
 }
 
 // The covered lines afterward, in the same order.
@@ -57,26 +61,42 @@ fn modeled(take lines: List<Line>, pace: Pace) -> List<Line> {
     }
   }
 
-  lines.map(line => {
+  // A line comes after those of the layers that it's inside.
+  var paced = List<Line>(), items = List<Waited>()
+  for line in lines {
     alike = lines.filter(it => shape_of(lines, it.id) == shape_of(lines, line.id))
     begins = Set.of(alike.map(it => begin_of(lines, it.id))).keys().sorted()
     gaps = Set.of(List.filled_by(begins.size - 1, i => begins[i + 1] - begins[i])).keys()
-    var leader = copy line, delay = 0
-    if begins.size >= 3 and gaps.size == 1 {
-      leader = alike.first_where(
-        it => it.property == line.property and begin_of(lines, it.id) == begins[0]
-      ) else panic("one is earliest")
-      turn = begins.count(it => it < begin_of(lines, line.id))
-      delay = turn * max(1, nearest(gaps[0], pace.duration, last - first))
+    is_item = begins.size >= 3 and gaps.size == 1
+    begin = if is_item { begins[0] } else { begin_of(lines, line.id) }
+
+    var earlier = 0, delay = 0
+    hosts = items.filter(it => line.around.has(it.id))
+    for host in hosts {
+      if begin - host.earlier >= first { (earlier, delay) = (host.earlier, host.delay) }
     }
 
-    Line {
-      ..line,
-      frames: leader.frames.map(
-        it => pace.start + nearest(it - first, pace.duration, last - first) + delay
-      ),
+    for host in hosts.filter(it => begin_of(lines, it.id) <= begin) {
+      stretched = pace.start + nearest(begin - earlier - first, pace.duration, last - first)
+      while stretched + delay < begin_of(paced, host.id) { delay += 1 }
     }
-  })
+
+    if is_item {
+      turn = begins.count(it => it < begin_of(lines, line.id))
+      earlier += begin_of(lines, line.id) - begin
+      delay += turn * max(1, nearest(gaps[0], pace.duration, last - first))
+      items.push(Waited { id: line.id, earlier, delay })
+    }
+
+    paced.push(Line {
+      ..line,
+      frames: line.frames.map(
+        it => pace.start + nearest(it - earlier - first, pace.duration, last - first) + delay
+      ),
+    })
+  }
+
+  paced
 }
 
 fn Line.track(self, is_reversed: Bool = false) -> Track {
@@ -104,7 +124,7 @@ test "Pace agrees with the model" (
       if frames.is_empty() { continue }
       line = Line {
         id,
-        is_nested: item.is_nested,
+        around: if item.is_nested { [1] } else { [] },
         property,
         frames: frames.map(it => 2 + it + gap * item.slot),
       }
@@ -118,7 +138,7 @@ test "Pace agrees with the model" (
 
   (cover, covered) = match reach {
     :everything => (Cover.everything, lines)
-    :parent => (Cover.branch(1), lines.filter(it => it.is_nested))
+    :parent => (Cover.branch(1), lines.filter(it => it.around.has(1)))
     :all_of(nth) => (Cover.branch(nth + 2), lines.filter(it => it.id == nth + 2))
     :fade_of(nth) => (
       Cover.track(nth + 2, :opacity),
@@ -128,6 +148,10 @@ test "Pace agrees with the model" (
 
   // Late starts bring the end of the timeline within reach.
   pace = Pace { cover, start: timing.0 * 15, duration: timing.1, is_reversed: timing.2 }
+  expect_modeled(scene, pace, lines, covered)
+}
+
+fn expect_modeled(take scene: Scene, pace: Pace, lines: [Line], covered: [Line]) {
   wanted = if covered.is_empty() { covered } else { modeled(covered, pace) }
   fits = not wanted.is_empty() and wanted.all(line => {
     Set.of(line.frames).size == line.frames.size and line.frames.all(it => it <= 600)
@@ -141,7 +165,7 @@ test "Pace agrees with the model" (
 
   expect fits
   for line in lines {
-    track = (try scene.layer(line.id)).track(line.property)
+    track = track_for(scene, line)
     if wanted.first_where(it => it.id == line.id and it.property == line.property) is some(moved) {
       plain = moved.track(is_reversed: pace.is_reversed)
       expect pinned(track.unsplit()) == pinned(plain)
@@ -149,7 +173,92 @@ test "Pace agrees with the model" (
         track.value_at(frame) == plain.value_at(frame)
       }
     } else {
-      expect track == (try before.layer(line.id)).track(line.property)
+      expect track == track_for(before, line)
+    }
+  }
+}
+
+fn track_for(scene: Scene, line: Line) -> Track {
+  scene.layer(line.id)?.track(line.property) else panic("no layer goes")
+}
+
+// What a tier's first layer begins with, before its offset.
+type Cue = outermost | parent | stage
+type Offset = Int where -2 <= it <= 4
+
+// What's inside each layer of the tier above: a list of three, or else one layer.
+data Tier { is_single: Bool, is_grouped: Bool, cue: Cue, offset: Offset, gap: Gap, extra: Slot }
+
+// Each tier is short enough that it often plays within the one above.
+const tier_lengths = [30, 10, 2]
+
+// Lists within lists, after a backdrop that may begin well before them.
+data Nest { tiers: [Tier; 3], head_start: Early }
+
+fn Nest.build(self) -> (Scene, List<Line>) {
+  var scene = Scene(), lines = List<Line>()
+  add_line(edit scene, edit lines, none, [4, 40])
+  var hosts: List<Id?> = [none]
+  for level, tier in @tiers {
+    var added = List<Id?>()
+    for host in hosts {
+      cue = match tier.cue {
+        :outermost => scene.lineage(host).first_where(id => lines.any(it => it.id == id))
+        :parent => host
+        :stage => none
+      }
+
+      parent = if tier.is_grouped { scene.add(box("Group"), Place { parent: host }) } else { host }
+      for turn in 0..(if tier.is_single { 1 } else { 3 }) {
+        begin = (cue.map(id => begin_of(lines, id)) else (6 + @head_start))
+          + tier.offset
+          + turn * tier.gap
+        added.push(add_line(edit scene, edit lines, parent, [
+          begin,
+          begin + tier_lengths[level] + tier.extra,
+        ]))
+      }
+    }
+
+    hosts = added
+  }
+
+  (scene, lines)
+}
+
+fn add_line(edit scene: Scene, edit lines: List<Line>, parent: Id?, frames: [Int]) -> ignorable Id {
+  id = scene.add(box("Layer"), Place { parent })
+  line = Line { id, around: scene.lineage(parent), property: :x, frames }
+  scene.change_layer(id, it => it.x = line.track())
+  lines.push(line)
+  id
+}
+
+type Roomy = u32 where 30 <= it <= 150
+
+test "Pace agrees with the model on lists within lists" (
+  nest: Nest,
+  duration: Roomy,
+  is_reversed: Bool,
+) {
+  (scene, lines) = nest.build()
+  expect_modeled(scene, Pace { cover: :everything, start: 5, duration, is_reversed }, lines, lines)
+}
+
+// This asks nothing of the model, so it can't share a mistake in the rule.
+test "contents that all play within an item's time never begin before it" (
+  nest: Nest,
+  duration: Roomy,
+  is_reversed: Bool,
+) {
+  var (scene, lines) = nest.build()
+  Pace { cover: :everything, start: 5, duration, is_reversed }.apply(edit scene) catch _ { return }
+  for item in lines {
+    if lines.count(it => it.around == item.around and it.id != 1) < 3 { continue }
+    contents = lines.filter(it => it.around.has(item.id))
+    if contents.all(it => item.frames[0] <= it.frames[0] and it.frames[1] <= item.frames[1]) {
+      begin = track_for(scene, item).frames()[0]
+      for inner in contents { expect track_for(scene, inner).frames()[0] >= begin }
     }
   }
 }
