@@ -2,7 +2,7 @@ import json
 import test_tabs { BrowserTab, css, open_blank_tab, open_tab, role }
 import ./helpers { copied_css, enter, go_to, keyframes, saved_scene, select, selected }
 import ./rules/examples { Example }
-import ./rules/pace { fading }
+import ./rules/pace { fading, filled_rows, growing }
 
 with test_tabs
 
@@ -104,6 +104,18 @@ test "the preview gives a list's real total" {
   tab.click("Pace")
   tab.type("Duration", "333")
   expect tab.is_visible("Total: 400 ms")
+}
+
+test "an icon is previewed and handed off with its row" {
+  tab = open_tab("/")
+  list = filled_rows(12, begin => [growing("Icon", begin, begin + 12)])
+  tab.store(:unsent, "scene", json.encode(list))
+  tab.reload()
+  tab.click("Pace")
+  tab.type("Duration", "375")
+  expect tab.texts(css("dialog li"))[22..].all(row => row.ends_with(" 367–467 ms"))
+  tab.click("Apply")
+  expect table_rows(tab).count(row => row.contains(" 367 ms 100 ms ")) == 2
 }
 
 test "Cancel, Escape, or Apply with nothing altered changes nothing" {

@@ -2,10 +2,10 @@
 import ./cover { Cover }
 import ./handoff { titles }
 import ./layer { Id, Layer, Property }
-import ./lists { Rank, ranks }
+import ./lists { delays }
 import ./move { Frame, frames_per_second }
 import ./scene { Refusal, Scene }
-import ./warp { Misfit, Warp }
+import ./warp { Delay, Misfit, Warp }
 
 const no_keyframes = Refusal { reason: "There are no keyframes to pace." }
 
@@ -46,14 +46,14 @@ fn frames_in(field: Str, typed: Str) -> F64 {
   time * F64(frames_per_second) / 1000.0
 }
 
-fn Pace.warp(self, span: (Frame, Frame), rank: Rank?) -> Warp {
+fn Pace.warp(self, span: (Frame, Frame), delay: Delay? = none) -> Warp {
   Warp {
     first: span.0,
     last: span.1,
     start: @start,
     duration: @duration,
     is_reversed: @is_reversed,
-    rank: rank else Rank {},
+    delay: delay else Delay {},
   }
 }
 
@@ -61,7 +61,8 @@ spec fn Pace.warp_for(self, scene: Scene, id: Id) -> Warp? {
   opaque
 
   layers = @cover.layers(scene)
-  @warp(try @cover.span(layers), ranks(scene, layers, @cover.properties()).get(id))
+  span = try @cover.span(layers)
+  @warp(span, delay: delays(scene, layers, @cover.properties(), @warp(span)).get(id))
 }
 
 spec fn Pace.fits(self, scene: Scene, layer: Layer) -> Bool {
@@ -91,7 +92,7 @@ pub fn Pace.apply(self, edit scene: Scene) {
 
   (layers, properties) = (@cover.layers(scene), @cover.properties())
   span = @cover.span(layers) else fail no_keyframes
-  ranked = ranks(scene, layers, properties)
+  delayed = delays(scene, layers, properties, @warp(span))
   var changed = scene
   for at, layer in layers {
     invariant changed.is_like(scene)
@@ -103,7 +104,7 @@ pub fn Pace.apply(self, edit scene: Scene) {
       }
     }
 
-    warp = @warp(span, ranked.get(layer.id))
+    warp = @warp(span, delay: delayed.get(layer.id))
     prove identical(@warp_for(scene, layer.id), some(warp))
     paced = paced_layer(scene, layer, properties, warp)
     changed.change_layer(layer.id, it => it = paced)

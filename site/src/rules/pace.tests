@@ -212,6 +212,42 @@ test "a list inside an item stays even, and waits for the item" {
   expect row_frames(scene, 3) == [[4, 10], [4, 7], [6, 9], [8, 11]]
 }
 
+// Three rows of three cells. Each cell holds a spark that begins with the row, and so before the
+// cell.
+fn sparkling(first: Frame, cell_gap: Frame) -> Scene {
+  var scene = fading([first, first + 3, first + 6])
+  for row in 1..=3 {
+    begin = first + 3 * (row - 1)
+    for turn in 0..3 {
+      own = begin + turn * cell_gap
+      cell = scene.add(growing("Cell", own, own + 4), Place { parent: row })
+      scene.add(growing("Spark", begin, begin + 6), Place { parent: cell })
+    }
+  }
+
+  scene
+}
+
+fn spark_begins(scene: Scene) -> List<Frame> {
+  scene.layers.filter(layer => layer.name == "Spark").map(layer => layer.key_frames()[0])
+}
+
+test "what's too early to wait for its cell still waits for its row" {
+  scene = paced(sparkling(0, 3), "0", "150")
+  expect row_frames(scene, 3)?.first() == [4, 10]
+  expect spark_begins(scene) == [0, 0, 0, 2, 2, 2, 4, 4, 4]
+}
+
+// The cells' gap of 4 goes to 1, so each row's last spark would be a frame before the row.
+test "waiting for its cell doesn't put a layer before its row" {
+  var before = sparkling(12, 4)
+  before.add(growing("Backdrop", 0, 45))
+  scene = paced(before, "0", "250")
+  expect row_frames(scene, 1)?.first() == [4, 8]
+  expect spark_begins(scene) == [4, 4, 4, 5, 5, 5, 6, 6, 6]
+  expect reason(before, "0", "7e10") == too_late.reason
+}
+
 test "any scene reversed shows its frames in the opposite order, and comes back" (
   sketches: [Sketch; 5],
   reworks: Reworks,

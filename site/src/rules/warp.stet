@@ -1,38 +1,41 @@
 // Pacing one track.
-import ./lists { Rank }
 import ./move { Frame, last_frame }
 import ./track { Track }
 
 // Why a track can't be paced.
 pub type Misfit = too_late | crowded
 
-// Sends the frames from `first` to `last` to those that begin at `start` and last for `duration`. A
-// layer that's in no list has the default rank.
+// How a layer waits its turn in a list. It's stretched as if it were `lead` frames earlier, and
+// then waits for `wait` frames.
+pub data Delay { lead: Frame = 0, wait: Size = 0 }
+
+// Sends the frames from `first` to `last` to those that begin at `start` and last for `duration`.
 pub data Warp {
   first: Frame,
   last: Frame,
   start: Frame,
   duration: u32,
   is_reversed: Bool = false,
-  rank: Rank = Rank {},
+  delay: Delay = Delay {},
 }
 
 // A number of frames, in proportion and to the nearest, with a half rounding up.
-fn Warp.scaled(self, frames: Int) -> Int {
+pub fn Warp.scaled(self, frames: Int) -> Int {
   span = @last - @first
   if span <= 0 { 0 } else { (2 * frames * @duration + span) / (2 * span) }
 }
 
-// Where a frame goes once any reversing has been done. An item of a list takes the earliest item's
-// frames, and waits for as many gaps as it did.
-fn Warp.stretched(self, frame: Int) -> Int {
-  turn = if @is_reversed { @rank.from_last } else { @rank.from_first }
-  @start + @scaled(frame - turn * @rank.gap - @first) + turn * max(@scaled(@rank.gap), 1)
+// Where a frame is once any reversing has been done.
+pub fn Warp.turned(self, frame: Frame) -> Int {
+  if @is_reversed { @first + @last - frame } else { frame }
 }
 
-pub fn Warp.send(self, frame: Frame) -> Int {
-  @stretched(if @is_reversed { @first + @last - frame } else { frame })
+// Where it goes from there.
+pub fn Warp.stretched(self, frame: Int) -> Int {
+  @start + @scaled(frame - @delay.lead - @first) + @delay.wait
 }
+
+pub fn Warp.send(self, frame: Frame) -> Int { @stretched(@turned(frame)) }
 
 // Whether every keyframe would be on the timeline, and every ordinary one on a frame of its own.
 pub spec fn Warp.fits(self, track: Track) -> Bool {
