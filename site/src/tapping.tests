@@ -117,7 +117,7 @@ test "wherever it lands, a finger that stays within 10 pixels does just what a s
   spot = each(Spot.all)
   tab = open_phone()
   still = outcome(tab, spot, [])
-  expect spot is :box_tool | :split or still.1 == Example.dialog.scene()
+  expect (spot is :box_tool | :split) == (still.1 != Example.dialog.scene())
   paths: List<List<(F64, F64)>> = [[(10.0, 0.0)], [(0.0, 10.0)], [(7.0, 7.0), (-6.0, -8.0)]]
   for slips in paths { expect outcome(tab, spot, slips) == still }
 }
@@ -131,7 +131,7 @@ test "a finger that has gone further is still dragging when it comes back" {
   go_to(tab, 45)
   touch(tab, css("#stage"), title, [just_beyond, (0.0, 0.0)])
   expect tab.count(lane("Title X")) == 0 and tab.is_disabled("Undo")
-  tap_on(tab, :keyframe, [just_beyond, (0.0, 0.0)])
+  for away in [just_beyond, (0.0, 11.0)] { tap_on(tab, :keyframe, [away, (0.0, 0.0)]) }
   expect tab.value("Frame") == "45" and tab.is_disabled("Undo")
 
   // A frame is about 4.4 pixels wide.

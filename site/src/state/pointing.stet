@@ -9,7 +9,7 @@ import ./selection
 
 pub const handle_reach = 8.0
 
-// A press that strays by less than this is still a click.
+// A mouse that strays by less than this is still clicking. A finger's slack is in fingers.stet.
 const slack = 3.0
 
 type Gesture = draw(Kind) | slide(Id) | resize(Id) | scale(Id) | nothing
@@ -32,7 +32,10 @@ pub fn press(event: PointerEvent, point: Point) {
 
 pub fn drag(event: PointerEvent, point: Point) {
   pressed = press_of(event) else return
-  if not pressed.has_moved and pressed.start.distance_to(point) < slack { return }
+  if not event.touch and not pressed.has_moved and pressed.start.distance_to(point) < slack {
+    return
+  }
+
   @held = Press { ..pressed, has_moved: true }
   document.drag(scene => apply(edit scene, pressed, point, event))
 }

@@ -8,7 +8,8 @@ import ./selection
 
 pub type Target = keyframe(Frame) | bar(Frame, Frame) | nothing
 
-// A press that strays by fewer pixels than this is still a click.
+// A mouse that strays by fewer pixels than this is still clicking. A finger's slack is in
+// fingers.stet.
 const slack = 3.0
 
 data Press { target: Target, pins: List<Pin>, pointer: Int, x: F64, has_moved: Bool = false }
@@ -31,7 +32,7 @@ pub fn press(lane: Lane, target: Target, event: PointerEvent) {
 pub fn drag(event: PointerEvent, pointed: Frame) {
   pressed = press_of(event) else return
   distance = event.client_x - pressed.x
-  if not pressed.has_moved and distance.abs() < slack { return }
+  if not event.touch and not pressed.has_moved and distance.abs() < slack { return }
   @held = Press { ..pressed, has_moved: true }
 
   frames = pressed.pins.map(pin => pin.frame)

@@ -3,6 +3,7 @@ import ../rules/curve { Curve }
 import ../rules/numbers { blend, short, within }
 import ../rules/pose { Point }
 import ../state/document
+import ../state/fingers
 import ../state/playback
 
 const width = 260.0
@@ -42,6 +43,7 @@ pub view CurveGraph(curve: Curve, time: F64, on.bend: Curve) {
 
   fn press(event: PointerEvent) {
     if event.button != 0 { return }
+    fingers.land(event)
     playback.pause()
     document.begin_drag()
     point = point_of(event)
@@ -64,12 +66,14 @@ pub view CurveGraph(curve: Curve, time: F64, on.bend: Curve) {
     aria-label="Graph of the easing curve"
     viewBox="0 0 {width} {height}"
     on.pointerdown={press(event)}
-    on.pointermove={drag(event)}
+    on.pointermove={if fingers.moves(event) { drag(event) }}
     on.pointerup={
+      fingers.lift(event)
       @grab = none
       document.finish_drag()
     }
     on.pointercancel={
+      fingers.lift(event)
       @grab = none
       document.cancel_drag()
     }

@@ -4,6 +4,7 @@ import ../rules/lanes { Lane, graph }
 import ../rules/move { Frame }
 import ../rules/numbers { short }
 import ../state/document
+import ../state/fingers
 import ../state/keyframing
 import ../state/playback
 import ../state/retiming
@@ -37,10 +38,16 @@ view Keyframes(lane: Lane) {
   <div
     class="track"
     data-lane={lane.name()}
-    on.pointerdown={retiming.press(lane, target_at(lane, event), event)}
-    on.pointermove={retiming.drag(event, frame_under(event))}
-    on.pointerup={release(event)}
-    on.pointercancel={retiming.cancel()}
+    on.pointerdown={
+      fingers.land(event)
+      retiming.press(lane, target_at(lane, event), event)
+    }
+    on.pointermove={if fingers.moves(event) { retiming.drag(event, frame_under(event)) }}
+    on.pointerup={release(fingers.lift(event))}
+    on.pointercancel={
+      fingers.lift(event)
+      retiming.cancel()
+    }
   >
     for i, (start, end) in lane.bars() key i {
       <div class="bar" style.left="{percent(start)}%" style.width="{percent(end - start)}%"></div>

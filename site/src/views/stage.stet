@@ -4,6 +4,7 @@ import ../rules/pose { Point, Pose }
 import ../rules/scene { stage_height, stage_width }
 import ../rules/staging { scale_handle }
 import ../state/document
+import ../state/fingers
 import ../state/playback
 import ../state/pointing
 import ../state/selection
@@ -23,10 +24,19 @@ pub view Stage() {
       tabindex="-1"
       aria-label="Stage"
       viewBox="{-margin} {-margin} {view_width} {view_height}"
-      on.pointerdown={pointing.press(event, point_of(event))}
-      on.pointermove={pointing.drag(event, point_of(event))}
-      on.pointerup={pointing.release(event, point_of(event))}
-      on.pointercancel={pointing.cancel()}
+      on.pointerdown={
+        fingers.land(event)
+        pointing.press(event, point_of(event))
+      }
+      on.pointermove={if fingers.moves(event) { pointing.drag(event, point_of(event)) }}
+      on.pointerup={
+        lifted = fingers.lift(event)
+        pointing.release(lifted, point_of(lifted))
+      }
+      on.pointercancel={
+        fingers.lift(event)
+        pointing.cancel()
+      }
     >
       // This inner drawing clips the layers to the stage.
       <svg width={stage_width} height={stage_height}>

@@ -1,6 +1,7 @@
 import ../rules/lanes { lanes, ticks }
 import ../rules/move { Frame, milliseconds }
 import ../state/document
+import ../state/fingers
 import ../state/playback
 import ../state/selection
 import ./lane_row { LaneRow }
@@ -36,12 +37,18 @@ view Ruler() {
   var is_scrubbing = false
 
   fn press(event: PointerEvent) {
+    fingers.land(event)
     @is_scrubbing = event.button == 0
     scrub(event)
   }
 
   fn scrub(event: PointerEvent) {
     if @is_scrubbing { playback.go_to(frame_under(event)) }
+  }
+
+  fn release(event: PointerEvent) {
+    fingers.lift(event)
+    @is_scrubbing = false
   }
 
   <div class="heading">
@@ -54,9 +61,9 @@ view Ruler() {
       aria-valuemax={document.length}
       aria-valuenow={playback.frame}
       on.pointerdown={press(event)}
-      on.pointermove={scrub(event)}
-      on.pointerup={@is_scrubbing = false}
-      on.pointercancel={@is_scrubbing = false}
+      on.pointermove={if fingers.moves(event) { scrub(event) }}
+      on.pointerup={release(event)}
+      on.pointercancel={release(event)}
     >
       for frame in ticks(document.length) {
         <span
