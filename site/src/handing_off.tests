@@ -1,8 +1,22 @@
 import test_tabs { BrowserTab, css, open_tab }
 import extra/data_table/clipboard_text
-import ./helpers { copied_css, go_to, select }
+import ./helpers { copied_css, enter, go_to, open_laptop, select }
 
 with test_tabs
+
+// README.md's worked example.
+test "a box's first move goes from an empty scene to the table" {
+  tab = open_laptop()
+  tab.click("Scene")
+  tab.click("New, empty scene")
+  tab.press("shift+b")
+  tab.click("Y keyframe")
+  go_to(tab, 18)
+  enter(tab, "Y", "150")
+  tab.click("Hand off")
+  expect tab.texts(css("tbody tr"))
+    == ["Box 1 Y 210px 150px 0 ms 300 ms cubic-bezier(0.4, 0, 0.2, 1)"]
+}
 
 test "the table shows each move, and is copied in the order that it's sorted" {
   tab = open_tab("/")

@@ -1,7 +1,20 @@
 // Steps and questions that the page tests share.
 import json
-import test_tabs { BrowserTab, css }
+import test_tabs { BrowserTab, css, open_blank_tab }
 import ./rules/scene { Scene }
+
+// Opens the example in a window that takes touch, as well as a mouse and keys. Two tabs share their
+// storage unless they name different browsers.
+pub fn open_touch_screen(width: Int = 1280, height: Int = 800, browser: Str = "tab") -> BrowserTab {
+  tab = open_blank_tab(browser: browser)
+  tab.add_touch_screen()
+  tab.visit("/")
+  tab.resize(width, height)
+  tab
+}
+
+// The window that the cases about presses, fields and README's example were written for.
+pub fn open_laptop() -> BrowserTab { open_touch_screen(width: 1440, height: 900) }
 
 pub fn enter(tab: BrowserTab, field: Str, text: Str) {
   tab.type(field, text)

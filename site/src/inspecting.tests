@@ -1,5 +1,7 @@
 import test_tabs { css, open_tab }
-import ./helpers { drawn, enter, go_to, is_inside, keyframes, select, sweep, transform_of }
+import ./helpers {
+  drawn, enter, go_to, is_inside, keyframes, open_laptop, select, sweep, transform_of,
+}
 
 with test_tabs
 
@@ -40,6 +42,22 @@ test "an entry that's left half typed goes to its own layer" {
   select(tab, "Hint")
   expect tab.texts(drawn("Title")) == ["Hello"]
     and tab.value("Words") == "They'll get a link by email."
+}
+
+test "a label's size is refused out of range, and with no words it shows its name" {
+  tab = open_laptop()
+  words = css("[data-layer='Title'] text")
+  select(tab, "Title")
+  enter(tab, "Size", "2")
+  expect tab.attribute(words, "font-size") == "21" and tab.is_disabled("Undo")
+  tab.press("escape")
+  expect tab.value("Size") == "21"
+  enter(tab, "Size", "30")
+  expect tab.attribute(words, "font-size") == "30"
+  enter(tab, "Words", "")
+  expect tab.texts(words) == ["Title"]
+  for _ in 0..2 { tab.click("Undo") }
+  expect tab.value("Size") == "21" and tab.is_disabled("Undo")
 }
 
 test "a box can be restyled" {

@@ -1,5 +1,7 @@
 import test_tabs { BrowserTab, css, open_tab }
-import ./helpers { go_to, graph, keyframes, lane, point_at_frame, selected, transform_of }
+import ./helpers {
+  go_to, graph, keyframes, lane, open_laptop, point_at_frame, selected, transform_of,
+}
 
 with test_tabs
 
@@ -65,6 +67,18 @@ test "a keyframe that's dropped on another stops short of it, as one step to und
   tab.click("Undo")
   tab.click("Undo")
   expect keyframes(tab, "Dialog Opacity") == [0, 12] and tab.is_disabled("Undo")
+}
+
+test "the brackets move a keyframe by a frame, but not off the timeline" {
+  tab = open_laptop()
+  tab.click("Dialog Y keyframe on frame 30")
+  tab.press("]")
+  expect keyframes(tab, "Dialog Y") == [0, 31]
+  tab.click("Dialog Y keyframe on frame 0")
+  tab.press("[")
+  expect tab.is_visible("That's the end of the timeline.") and keyframes(tab, "Dialog Y") == [0, 31]
+  tab.click("Undo")
+  expect keyframes(tab, "Dialog Y") == [0, 30] and tab.is_disabled("Undo")
 }
 
 test "a layer's bar carries all of its keyframes, as far as the timeline's end" {
