@@ -5,6 +5,20 @@ import ./move { Conversion, Frame }
 import ./pose { Area, Point, Pose }
 import ./scene { Place, Scene, stage_height, stage_width }
 
+// The stage is drawn with a margin around it.
+pub const margin = 20.0
+pub const view_width = stage_width + 2.0 * margin
+pub const view_height = stage_height + 2.0 * margin
+
+// The drawing is as large as fits in the event's element, and is centered there.
+pub fn point_under(event: PointerEvent) -> Point {
+  zoom = max(min(event.width / view_width, event.height / view_height), 0.01)
+  Point {
+    x: stage_width / 2.0 + (event.x - event.width / 2.0) / zoom,
+    y: stage_height / 2.0 + (event.y - event.height / 2.0) / zoom,
+  }
+}
+
 // The topmost box or label that can be seen at a point.
 pub fn layer_at(scene: Scene, point: Point, frame: Frame) -> Id? {
   scene.layers.last_where(layer => {

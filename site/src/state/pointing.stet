@@ -2,75 +2,52 @@
 import ../rules/layer { Id, Kind, Property }
 import ../rules/pose { Area, Point }
 import ../rules/scene { Scene }
-import ../rules/staging
+import ../rules/staging { point_under }
 import ./document
 import ./playback
+import ./presses { Press, press_tracker }
 import ./selection
 
 pub const handle_reach = 8.0
 
-// A mouse that strays by less than this is still clicking. A finger's slack is in fingers.stet.
-const slack = 3.0
-
 type Gesture = draw(Kind) | slide(Id) | resize(Id) | scale(Id) | nothing
-data Press { gesture: Gesture, pointer: Int, start: Point, has_moved: Bool = false }
 
 // What a press draws. With none, it selects.
 pub var tool: Kind? = none
-var held: Press? = none
+pub live tracker = press_tracker(:stage)
+
+// What the latest press set out to do.
+var gesture = Gesture.nothing
 
 pub fn pick_tool(kind: Kind?) { @tool = kind }
 
-pub fn press(event: PointerEvent, point: Point) {
-  if event.button != 0 { return }
+pub fn begin(event: PointerEvent) {
   playback.pause()
   document.begin_drag()
-  gesture = gesture_at(point)
-  if gesture is :slide(id) { selection.select(id) }
-  @held = Press { gesture, pointer: event.id, start: point }
+  @gesture = gesture_at(point_under(event))
+  if @gesture is :slide(id) { selection.select(id) }
 }
 
-pub fn drag(event: PointerEvent, point: Point) {
-  pressed = press_of(event) else return
-  if not event.touch and not pressed.has_moved and pressed.start.distance_to(point) < slack {
-    return
-  }
+pub fn drag(press: Press) { document.drag(scene => apply(edit scene, press)) }
 
-  @held = Press { ..pressed, has_moved: true }
-  document.drag(scene => apply(edit scene, pressed, point, event))
-}
-
-pub fn release(event: PointerEvent, point: Point) {
-  pressed = press_of(event) else return
-  @held = none
-  if pressed.gesture is :draw(kind) {
+pub fn release(press: Press) {
+  if @gesture is :draw(kind) {
     @tool = none
-    is_drawn = document.change(scene => apply(edit scene, pressed, point, event))
+    is_drawn = document.change(scene => apply(edit scene, press))
     if is_drawn and kind == :text { Window.focus("words") }
     return
   }
 
   document.finish_drag()
-  if not pressed.has_moved and pressed.gesture is :slide(_) | :nothing {
-    selection.select(staging.layer_at(document.scene, point, playback.frame))
+  if press.is_click and @gesture is :slide(_) | :nothing {
+    selection.select(staging.layer_at(document.scene, point_under(press.latest), playback.frame))
   }
-}
-
-pub fn cancel() {
-  @held = none
-  document.cancel_drag()
 }
 
 pub fn nudge(axis: Property, distance: F64) {
   id = selection.id else return
   playback.pause()
   document.change_layer(id, layer => staging.nudge(edit layer, axis, distance, playback.frame))
-}
-
-// A press is forgotten once its drag has been abandoned, as by Escape or Undo.
-fn press_of(event: PointerEvent) -> Press? {
-  if not document.is_dragging { @held = none }
-  if @held?.pointer == event.id { @held } else { none }
 }
 
 fn gesture_at(point: Point) -> Gesture {
@@ -100,17 +77,17 @@ fn covers(hit: Id?, selected: Id) -> Bool {
     and not document.scene.lineage(hit).has(selected)
 }
 
-fn apply(edit scene: Scene, pressed: Press, point: Point, event: PointerEvent) {
-  var by = Point { x: point.x - pressed.start.x, y: point.y - pressed.start.y }
-  if event.shift {
+fn apply(edit scene: Scene, press: Press) {
+  (start, point) = (point_under(press.landing), point_under(press.latest))
+  var by = Point { x: point.x - start.x, y: point.y - start.y }
+  if press.latest.shift {
     if by.x.abs() < by.y.abs() { by.x = 0.0 } else { by.y = 0.0 }
   }
 
   frame = playback.frame
-  match pressed.gesture {
-    :draw(kind) =>
-      selection.select(staging.draw(edit scene, kind, Area(pressed.start, point), frame))
-    :slide(id) if event.alt => staging.slide_throughout(edit scene, id, by, frame)
+  match @gesture {
+    :draw(kind) => selection.select(staging.draw(edit scene, kind, Area(start, point), frame))
+    :slide(id) if press.latest.alt => staging.slide_throughout(edit scene, id, by, frame)
     :slide(id) => staging.slide(edit scene, id, by, frame)
     :resize(id) => staging.resize(edit scene, id, by, frame)
     :scale(id) => staging.scale_to(edit scene, id, point, frame)

@@ -4,70 +4,52 @@ import ../rules/move { Frame }
 import ../rules/retime { Pin }
 import ./document
 import ./playback
+import ./presses { Press, press_tracker }
 import ./selection
 
 pub type Target = keyframe(Frame) | bar(Frame, Frame) | nothing
 
-// A mouse that strays by fewer pixels than this is still clicking. A finger's slack is in
-// fingers.stet.
-const slack = 3.0
+// All the lanes share one press.
+pub live tracker = press_tracker(:lane)
 
-data Press { target: Target, pins: List<Pin>, pointer: Int, x: F64, has_moved: Bool = false }
+// What the latest press landed on, and the keyframes that dragging it would move.
+var target = Target.nothing
+var carried: List<Pin> = []
 
-var held: Press? = none
-
-pub fn press(lane: Lane, target: Target, event: PointerEvent) {
-  if event.button != 0 { return }
-  pins = match target {
+pub fn begin(lane: Lane, pressed: Target) {
+  @target = pressed
+  @carried = match pressed {
     :keyframe(frame) if selection.has_all(lane.pins(frame, frame)) => selection.pins
     :keyframe(frame) => lane.pins(frame, frame)
     :bar(start, end) => lane.pins(start, end)
     :nothing => List<Pin>()
   }
 
-  @held = Press { target, pins, pointer: event.id, x: event.client_x }
   document.begin_drag()
 }
 
-pub fn drag(event: PointerEvent, pointed: Frame) {
-  pressed = press_of(event) else return
-  distance = event.client_x - pressed.x
-  if not event.touch and not pressed.has_moved and distance.abs() < slack { return }
-  @held = Press { ..pressed, has_moved: true }
-
-  frames = pressed.pins.map(pin => pin.frame)
+pub fn drag(press: Press, pointed: Frame) {
+  frames = @carried.map(pin => pin.frame)
   (some(first), some(last)) = (frames.min(), frames.max()) else return playback.go_to(pointed)
-  wanted = distance / max(event.width, 1.0) * F64(document.length)
+  distance = press.latest.client_x - press.landing.client_x
+  wanted = distance / max(press.latest.width, 1.0) * F64(document.length)
   by = wanted.round().to_int_clamped(-first, document.length - last)
-  document.drag(scene => selection.select_pins(retime.shift(edit scene, pressed.pins, by)))
+  document.drag(scene => selection.select_pins(retime.shift(edit scene, @carried, by)))
 }
 
 // Returns whether the press was a plain click.
-pub fn release(lane: Lane, event: PointerEvent, pointed: Frame) -> Bool {
-  pressed = press_of(event) else return false
-  @held = none
+pub fn release(lane: Lane, press: Press, pointed: Frame) -> Bool {
   document.finish_drag()
-  if not pressed.has_moved { click(lane, pressed.target, event.shift, pointed) }
-  if event.shift { return false }
+  if press.is_click { click(lane, press.latest.shift, pointed) }
+  if press.latest.shift { return false }
 
   // The layer is only selected now, since that opens its lanes and so moves the rows.
   selection.select(lane.layer.id, pins: selection.pins)
-  not pressed.has_moved
+  press.is_click
 }
 
-pub fn cancel() {
-  @held = none
-  document.cancel_drag()
-}
-
-// A press is forgotten once its drag has been abandoned, as by Escape or Undo.
-fn press_of(event: PointerEvent) -> Press? {
-  if not document.is_dragging { @held = none }
-  if @held?.pointer == event.id { @held } else { none }
-}
-
-fn click(lane: Lane, target: Target, adds: Bool, pointed: Frame) {
-  match target {
+fn click(lane: Lane, adds: Bool, pointed: Frame) {
+  match @target {
     :keyframe(frame) if adds => selection.toggle_pins(lane.pins(frame, frame))
     :keyframe(frame) => choose(lane.pins(frame, frame), frame)
     :bar(start, _) if lane.property is not none => choose(lane.pins(start, start), pointed)

@@ -1,14 +1,13 @@
-svg {
-  width: 100%;
+.graph {
+  display: grid;
   min-width: 260px;
-  height: 180px;
-  overflow: visible;
   border-radius: var(--radius);
   background: var(--well);
   cursor: grab;
   touch-action: none;
 }
 
+svg { width: 100%; height: 180px; overflow: visible }
 rect { fill: #ffffff05; stroke: var(--line) }
 path { fill: none; stroke-linecap: round }
 line { stroke: var(--playhead); stroke-dasharray: 2 3 }

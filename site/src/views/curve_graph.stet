@@ -3,8 +3,9 @@ import ../rules/curve { Curve }
 import ../rules/numbers { blend, short, within }
 import ../rules/pose { Point }
 import ../state/document
-import ../state/fingers
 import ../state/playback
+import ../state/presses { press_tracker }
+import ./pressable { Pressable }
 
 const width = 260.0
 const height = 180.0
@@ -36,14 +37,13 @@ data Grab { is_first: Bool, scale: Scale }
 
 // `time` is how far through the move the playhead is.
 pub view CurveGraph(curve: Curve, time: F64, on.bend: Curve) {
+  live tracker = press_tracker(:graph)
   var grab: Grab? = none
   live scale = @grab?.scale else Scale(curve)
   live first = @scale.plot(curve.x1, curve.y1)
   live second = @scale.plot(curve.x2, curve.y2)
 
-  fn press(event: PointerEvent) {
-    if event.button != 0 { return }
-    fingers.land(event)
+  fn begin(event: PointerEvent) {
     playback.pause()
     document.begin_drag()
     point = point_of(event)
@@ -51,44 +51,46 @@ pub view CurveGraph(curve: Curve, time: F64, on.bend: Curve) {
   }
 
   fn drag(event: PointerEvent) {
-    held = @grab else return
-    (x, y) = held.scale.unplot(point_of(event))
+    is_first = @grab?.is_first else return
+    (x, y) = @scale.unplot(point_of(event))
     on.bend(
-      if held.is_first { Curve(x, y, curve.x2, curve.y2) } else { Curve(curve.x1, curve.y1, x, y) }
+      if is_first { Curve(x, y, curve.x2, curve.y2) } else { Curve(curve.x1, curve.y1, x, y) }
     )
+  }
+
+  fn release() {
+    @grab = none
+    document.finish_drag()
   }
 
   (start, end) = (@scale.plot(0.0, 0.0), @scale.plot(1.0, 1.0))
 
-  <svg
-    id="curve"
-    role="img"
-    aria-label="Graph of the easing curve"
-    viewBox="0 0 {width} {height}"
-    on.pointerdown={press(event)}
-    on.pointermove={if fingers.moves(event) { drag(event) }}
-    on.pointerup={
-      fingers.lift(event)
-      @grab = none
-      document.finish_drag()
-    }
-    on.pointercancel={
-      fingers.lift(event)
-      @grab = none
-      document.cancel_drag()
-    }
+  <Pressable
+    class="graph"
+    tracker={@tracker}
+    on.press={begin(value)}
+    on.drag={drag(value.latest)}
+    on.release={release()}
+    on.cancel={@grab = none}
   >
-    <rect x={start.x} y={end.y} width={end.x - start.x} height={start.y - end.y}/>
-    <path class="arms" d="M{pair(start)} L{pair(@first)} M{pair(end)} L{pair(@second)}"/>
-    <path class="line" d="M{pair(start)} C{pair(@first)} {pair(@second)} {pair(end)}"/>
-    if 0.0 <= time <= 1.0 {
-      now = @scale.plot(time, curve.progress(time))
-      <line x1={now.x} x2={now.x} y1={start.y} y2={now.y}/>
-      <circle class="now" cx={short(now.x)} cy={short(now.y)} r="4"/>
-    }
-    <circle class="grip" cx={@first.x} cy={@first.y} r="6"/>
-    <circle class="grip" cx={@second.x} cy={@second.y} r="6"/>
-  </svg>
+    <svg
+      id="curve"
+      role="img"
+      aria-label="Graph of the easing curve"
+      viewBox="0 0 {width} {height}"
+    >
+      <rect x={start.x} y={end.y} width={end.x - start.x} height={start.y - end.y}/>
+      <path class="arms" d="M{pair(start)} L{pair(@first)} M{pair(end)} L{pair(@second)}"/>
+      <path class="line" d="M{pair(start)} C{pair(@first)} {pair(@second)} {pair(end)}"/>
+      if 0.0 <= time <= 1.0 {
+        now = @scale.plot(time, curve.progress(time))
+        <line x1={now.x} x2={now.x} y1={start.y} y2={now.y}/>
+        <circle class="now" cx={short(now.x)} cy={short(now.y)} r="4"/>
+      }
+      <circle class="grip" cx={@first.x} cy={@first.y} r="6"/>
+      <circle class="grip" cx={@second.x} cy={@second.y} r="6"/>
+    </svg>
+  </Pressable>
 }
 
 fn pair(point: Point) -> Text { "{short(point.x)},{short(point.y)}" }

@@ -4,11 +4,12 @@ import ../rules/lanes { Lane, graph }
 import ../rules/move { Frame }
 import ../rules/numbers { short }
 import ../state/document
-import ../state/fingers
 import ../state/keyframing
 import ../state/playback
+import ../state/presses { Press }
 import ../state/retiming
 import ../state/selection
+import ./pressable { Pressable }
 import ./timeline { frame_under, percent }
 
 // Half the width of a keyframe's button, in pixels.
@@ -28,26 +29,20 @@ pub view LaneRow(lane: Lane) {
 view Keyframes(lane: Lane) {
   var taps = gestures.Taps()
 
-  fn release(event: PointerEvent) {
-    was_click = retiming.release(lane, event, frame_under(event))
-    if was_click and @taps.is_double(event) and lane.property is some(property) {
+  fn release(press: Press) {
+    was_click = retiming.release(lane, press, frame_under(press.latest))
+    if was_click and @taps.is_double(press.latest) and lane.property is some(property) {
       keyframing.add_keys(lane.layer.id, [property], playback.frame)
     }
   }
 
-  <div
+  <Pressable
     class="track"
     data-lane={lane.name()}
-    on.pointerdown={
-      fingers.land(event)
-      retiming.press(lane, target_at(lane, event), event)
-    }
-    on.pointermove={if fingers.moves(event) { retiming.drag(event, frame_under(event)) }}
-    on.pointerup={release(fingers.lift(event))}
-    on.pointercancel={
-      fingers.lift(event)
-      retiming.cancel()
-    }
+    tracker={retiming.tracker}
+    on.press={retiming.begin(lane, target_at(lane, value))}
+    on.drag={retiming.drag(value, frame_under(value.latest))}
+    on.release={release(value)}
   >
     for i, (start, end) in lane.bars() key i {
       <div class="bar" style.left="{percent(start)}%" style.width="{percent(end - start)}%"></div>
@@ -58,7 +53,7 @@ view Keyframes(lane: Lane) {
       </svg>
     }
     for i, frame in lane.frames() key i { <Diamond lane={lane} frame={frame}/> }
-  </div>
+  </Pressable>
 }
 
 // This goes by position, and not by the element that was pressed. A press can end an entry that

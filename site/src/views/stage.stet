@@ -2,41 +2,32 @@ import ../rules/layer { Layer }
 import ../rules/numbers { short }
 import ../rules/pose { Point, Pose }
 import ../rules/scene { stage_height, stage_width }
-import ../rules/staging { scale_handle }
+import ../rules/staging { margin, scale_handle, view_height, view_width }
 import ../state/document
-import ../state/fingers
 import ../state/playback
 import ../state/pointing
 import ../state/selection
 import ./artwork { Artwork }
 import ./onion_skin { Tracing }
+import ./pressable { Pressable }
 
-const margin = 20.0
-const view_width = stage_width + 2.0 * margin
-const view_height = stage_height + 2.0 * margin
 const crosshairs = "M0 -10a10 10 0 0 0 0 20a10 10 0 0 0 0 -20M0 -15v30M-15 0h30"
 
 pub view Stage() {
-  <div class="stage" class.drawing={pointing.tool is not none}>
+  <Pressable
+    class="stage"
+    class.drawing={pointing.tool is not none}
+    tracker={pointing.tracker}
+    on.press={pointing.begin(value)}
+    on.drag={pointing.drag(value)}
+    on.release={pointing.release(value)}
+  >
     <svg
       id="stage"
       role="img"
       tabindex="-1"
       aria-label="Stage"
       viewBox="{-margin} {-margin} {view_width} {view_height}"
-      on.pointerdown={
-        fingers.land(event)
-        pointing.press(event, point_of(event))
-      }
-      on.pointermove={if fingers.moves(event) { pointing.drag(event, point_of(event)) }}
-      on.pointerup={
-        lifted = fingers.lift(event)
-        pointing.release(lifted, point_of(lifted))
-      }
-      on.pointercancel={
-        fingers.lift(event)
-        pointing.cancel()
-      }
     >
       // This inner drawing clips the layers to the stage.
       <svg width={stage_width} height={stage_height}>
@@ -51,7 +42,7 @@ pub view Stage() {
     if document.scene.layers.is_empty() {
       <p class="invitation">"Choose Box or Label above, and drag here to draw it."</p>
     }
-  </div>
+  </Pressable>
 }
 
 view Handles(layer: Layer, pose: Pose) {
@@ -74,13 +65,4 @@ view OriginMark(at: Point) {
     <path class="halo" d={crosshairs}/>
     <path d={crosshairs}/>
   </g>
-}
-
-// The drawing is as large as fits in its element, and is centered there.
-fn point_of(event: PointerEvent) -> Point {
-  zoom = max(min(event.width / view_width, event.height / view_height), 0.01)
-  Point {
-    x: stage_width / 2.0 + (event.x - event.width / 2.0) / zoom,
-    y: stage_height / 2.0 + (event.y - event.height / 2.0) / zoom,
-  }
 }

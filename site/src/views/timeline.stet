@@ -1,10 +1,11 @@
 import ../rules/lanes { lanes, ticks }
 import ../rules/move { Frame, milliseconds }
 import ../state/document
-import ../state/fingers
 import ../state/playback
+import ../state/presses { press_tracker }
 import ../state/selection
 import ./lane_row { LaneRow }
+import ./pressable { Pressable }
 
 pub view Timeline() {
   live shown = lanes(document.scene, selection.id)
@@ -34,36 +35,20 @@ pub view Timeline() {
 }
 
 view Ruler() {
-  var is_scrubbing = false
-
-  fn press(event: PointerEvent) {
-    fingers.land(event)
-    @is_scrubbing = event.button == 0
-    scrub(event)
-  }
-
-  fn scrub(event: PointerEvent) {
-    if @is_scrubbing { playback.go_to(frame_under(event)) }
-  }
-
-  fn release(event: PointerEvent) {
-    fingers.lift(event)
-    @is_scrubbing = false
-  }
+  live tracker = press_tracker(:ruler)
 
   <div class="heading">
     <span class="hint">"Milliseconds"</span>
-    <div
+    <Pressable
       class="ruler"
       role="slider"
       tabindex="0"
       aria-label="Playhead"
       aria-valuemax={document.length}
       aria-valuenow={playback.frame}
-      on.pointerdown={press(event)}
-      on.pointermove={if fingers.moves(event) { scrub(event) }}
-      on.pointerup={release(event)}
-      on.pointercancel={release(event)}
+      tracker={@tracker}
+      on.press={playback.go_to(frame_under(value))}
+      on.drag={playback.go_to(frame_under(value.latest))}
     >
       for frame in ticks(document.length) {
         <span
@@ -77,7 +62,7 @@ view Ruler() {
       <div class="thumb" style.left="{percent(playback.frame)}%">
         {milliseconds(playback.frame)}
       </div>
-    </div>
+    </Pressable>
   </div>
 }
 
