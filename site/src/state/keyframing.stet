@@ -1,9 +1,8 @@
-// Changes to keyframes and values.
+// The commands that add, delete, move and go to keyframes.
 import ../rules/layer { Id, Property }
 import ../rules/move { Frame, Shift }
 import ../rules/retime
 import ./document
-import ./entries
 import ./playback
 import ./selection
 
@@ -23,26 +22,6 @@ pub fn add_keys_at_playhead() {
     if layer.is_animated() { layer.animated() } else { Property.all },
     playback.frame,
   )
-}
-
-// A press that has just ended an entry is for keeping that value, so it never removes a keyframe.
-pub fn toggle_key(id: Id, property: Property) {
-  playback.pause()
-  keeps_entry = entries.just_taken == property
-  entries.mark_taken(none)
-  document.change_layer(id, layer => {
-    edit track = layer.track(property)
-    if track.has_key(playback.frame) and not keeps_entry {
-      track.remove_key(playback.frame)
-    } else {
-      track.add_key(playback.frame)
-    }
-  })
-}
-
-pub fn set_value(id: Id, property: Property, value: F64) {
-  document.change_layer(id, layer => layer.set(property, playback.frame, value))
-  entries.mark_taken(property)
 }
 
 pub fn delete_selected() {

@@ -7,6 +7,7 @@ import ../state/document
 import ../state/playback
 import ../state/selection
 import ./curve_graph { CurveGraph }
+import ./fields { TextField }
 
 const most_chips = 4
 
@@ -43,12 +44,11 @@ pub view Easing(layer: Layer) {
     </div>
     <label class="field">
       "Curve"
-      <input
-        value={curve.numbers()}
-        data-shown={curve.numbers()}
+      <TextField
+        shown={curve.numbers()}
         spellcheck="false"
         on.focus={playback.pause()}
-        on.change={enter(value)}
+        on.enter={enter(value)}
       />
     </label>
   } else {

@@ -4,7 +4,7 @@ section + section { border-top: 1px solid var(--line) }
 .identity, .properties { display: grid; grid-template-columns: repeat(2, minmax(0, 1fr)); gap: 6px }
 .identity label { gap: 4px; color: var(--muted-foreground); font-size: 12px; font-weight: 400 }
 
-.identity :is(input, select) {
+.identity select, .identity :global(input) {
   width: 100%;
   min-width: 0;
   color: var(--foreground);

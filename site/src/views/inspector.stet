@@ -1,11 +1,12 @@
 // The panel that edits the selected layer.
 import ../rules/layer { Id, Layer, Property }
 import ../state/arranging
+import ../state/diamonds
 import ../state/document
-import ../state/keyframing
 import ../state/playback
 import ../state/selection
 import ./easing { Easing }
+import ./fields { DecimalField, TextField }
 import ./look_fields { LookFields }
 
 pub view Inspector() {
@@ -22,12 +23,7 @@ view Details(layer: Layer) {
   <section class="identity">
     <label>
       "{layer.kind.label} name"
-      <input
-        value={layer.name}
-        data-shown={layer.name}
-        maxlength="60"
-        on.change={arranging.rename(layer.id, value)}
-      />
+      <TextField shown={layer.name} maxlength="60" on.enter={arranging.rename(layer.id, value)}/>
     </label>
     <ParentField id={layer.id}/>
   </section>
@@ -73,14 +69,11 @@ view PropertyField(layer: Layer, property: Property) {
 
   <div class="field tint-{property.name}" class.animated={layer.track(property).is_animated()}>
     <label for="value-{property.name}">{property.label}</label>
-    <input
+    <DecimalField
       id="value-{property.name}"
-      type="number"
-      step="any"
-      value={@shown}
-      data-shown={@shown}
+      shown={@shown}
       on.focus={playback.pause()}
-      on.change={keyframing.set_value(layer.id, property, value)}
+      on.enter={diamonds.enter_value(layer.id, property, value)}
     />
     <span class="unit">{property.unit}</span>
     <button
@@ -88,7 +81,7 @@ view PropertyField(layer: Layer, property: Property) {
       aria-label="{property.label} keyframe"
       aria-pressed={@has_key}
       data-tip={if @has_key { "Remove this keyframe" } else { "Add a keyframe here" }}
-      on.click={keyframing.toggle_key(layer.id, property)}
+      on.click={diamonds.press(layer.id, property)}
     ></button>
   </div>
 }

@@ -2,6 +2,7 @@
 import ../rules/layer { Layer, Look }
 import ../rules/origin { Origin }
 import ../state/document
+import ./fields { FontSizeField, RadiusField, SideField, TextField }
 
 pub view LookFields(layer: Layer) {
   fn restyle(change: fn(edit Look)) { document.change_layer(layer.id, it => change(edit it.look)) }
@@ -12,34 +13,23 @@ pub view LookFields(layer: Layer) {
     if layer.kind == :text {
       <label class="field whole">
         "Words"
-        <input
+        <TextField
           id="words"
-          value={look.words}
-          data-shown={look.words}
+          shown={look.words}
           placeholder={layer.name}
           maxlength="200"
-          on.change={restyle(it => it.words = value)}
+          on.enter={restyle(it => it.words = value)}
         />
       </label>
       <label class="field">
         "Size"
-        <input
-          type="number"
-          value={look.font_size}
-          data-shown={look.font_size}
-          on.change={restyle(it => it.font_size = value)}
-        />
+        <FontSizeField shown={look.font_size} on.enter={restyle(it => it.font_size = value)}/>
       </label>
     }
     if layer.kind == :box {
       <label class="field">
         "Radius"
-        <input
-          type="number"
-          value={look.radius}
-          data-shown={look.radius}
-          on.change={restyle(it => it.radius = value)}
-        />
+        <RadiusField shown={look.radius} on.enter={restyle(it => it.radius = value)}/>
       </label>
     }
     if layer.kind != :group {
@@ -49,21 +39,11 @@ pub view LookFields(layer: Layer) {
     }
     <label class="field">
       "Width"
-      <input
-        type="number"
-        value={look.width}
-        data-shown={look.width}
-        on.change={restyle(it => it.width = value)}
-      />
+      <SideField shown={look.width} on.enter={restyle(it => it.width = value)}/>
     </label>
     <label class="field">
       "Height"
-      <input
-        type="number"
-        value={look.height}
-        data-shown={look.height}
-        on.change={restyle(it => it.height = value)}
-      />
+      <SideField shown={look.height} on.enter={restyle(it => it.height = value)}/>
     </label>
     <OriginField layer={layer}/>
     match layer.kind {

@@ -10,7 +10,7 @@
   color: var(--muted-foreground);
 }
 
-.counter input { width: 3rem; padding-inline: 4px; text-align: center }
+.counter :global(input) { width: 3rem; padding-inline: 4px; text-align: center }
 
 @media (width < 700px) {
   .transport { display: contents }

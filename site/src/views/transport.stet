@@ -4,6 +4,7 @@ import ../rules/scene { Refusal }
 import ../state/document
 import ../state/playback { Speed }
 import ./command_button { CommandButton }
+import ./fields { FrameCountField, FrameField }
 
 pub view Transport() {
   <div class="transport">
@@ -19,21 +20,17 @@ pub view Transport() {
     <span class="clock wide-only" role="timer">"{milliseconds(playback.frame)} ms"</span>
     <span class="counter">
       "Frame"
-      <input
+      <FrameField
         aria-label="Frame"
-        inputmode="numeric"
-        value={playback.frame}
-        data-shown={playback.frame}
+        shown={playback.frame}
         on.focus={playback.pause()}
-        on.change={playback.go_to(value)}
+        on.enter={playback.go_to(value)}
       />
       "of"
-      <input
+      <FrameCountField
         aria-label="Length in frames"
-        inputmode="numeric"
-        value={document.length}
-        data-shown={document.length}
-        on.change={set_length(value)}
+        shown={document.length}
+        on.enter={set_length(value)}
       />
     </span>
     <div class="segmented" role="group" aria-label="Speed">
