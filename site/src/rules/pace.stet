@@ -25,17 +25,17 @@ pub fn Pace.read(
   is_reversed: Bool = false,
 ) -> Pace {
   (first, last) = cover.span(cover.layers(scene)) else fail no_keyframes
-  delay = frames_in("Start", start)
-  length = if first == last { 0.0 } else { frames_in("Duration", duration).round() }
-  if delay < 0.0 { fail Refusal { reason: "Start can't be negative." } }
-  if first < last and length < 1.0 {
+  start_frame = frames_in("Start", start)
+  frame_count = if first == last { 0.0 } else { frames_in("Duration", duration).round() }
+  if start_frame < 0.0 { fail Refusal { reason: "Start can't be negative." } }
+  if first < last and frame_count < 1.0 {
     fail Refusal { reason: "Duration comes to less than a frame, which is 17 ms." }
   }
 
   Pace {
     cover,
-    start: Frame.of(delay.round().to_int_clamped()) else fail too_late,
-    duration: u32.of(length.to_int_clamped()) else fail too_late,
+    start: Frame.of(start_frame.round().to_int_clamped()) else fail too_late,
+    duration: u32.of(frame_count.to_int_clamped()) else fail too_late,
     is_reversed,
   }
 }

@@ -26,7 +26,7 @@ pub fn Warp.scaled(self, frames: Int) -> Int {
 }
 
 // Where a frame is once any reversing has been done.
-pub fn Warp.turned(self, frame: Frame) -> Int {
+pub fn Warp.after_reversing(self, frame: Frame) -> Int {
   if @is_reversed { @first + @last - frame } else { frame }
 }
 
@@ -35,7 +35,7 @@ pub fn Warp.stretched(self, frame: Int) -> Int {
   @start + @scaled(frame - @delay.lead - @first) + @delay.wait
 }
 
-pub fn Warp.send(self, frame: Frame) -> Int { @stretched(@turned(frame)) }
+pub fn Warp.send(self, frame: Frame) -> Int { @stretched(@after_reversing(frame)) }
 
 // Whether every keyframe would be on the timeline, and every ordinary one on a frame of its own.
 pub spec fn Warp.fits(self, track: Track) -> Bool {
@@ -105,6 +105,6 @@ fn Warp.moved(self, track: Track) -> Track? {
     }
   }
 
-  turned = if @is_reversed { track.mirrored(@first, @last) } else { track }
-  turned.placed(turned.keys.map(key => @stretched(key.frame)))
+  unstretched = if @is_reversed { track.mirrored(@first, @last) } else { track }
+  unstretched.placed(unstretched.keys.map(key => @stretched(key.frame)))
 }
