@@ -1,12 +1,10 @@
-import test_tabs { css, open_blank_tab, open_tab, role }
+import test_tabs { css, open_tab, role }
+import ./helpers { open_touch_screen }
 
 with test_tabs
 
 test "the page fits a phone, and a finger can move a layer" {
-  tab = open_blank_tab()
-  tab.add_touch_screen()
-  tab.visit("/")
-  tab.resize(390, 800)
+  tab = open_touch_screen(width: 390)
   expect not tab.overflows_horizontally(css("html, .compact"))
   expect tab.bounding_box("Play").y > tab.bounding_box(css("#stage")).height
   tab.finger_down(css("#stage"), 400.0, 400.0)
@@ -23,9 +21,7 @@ const widths = [
 
 test "the toolbar is one row at any width, with nothing squeezed or cut off" {
   set_time_limit(240s)
-  tab = open_blank_tab()
-  if each(true, false) { tab.add_touch_screen() }
-  tab.visit("/")
+  tab = if each(true, false) { open_touch_screen() } else { open_tab("/") }
   for width in widths {
     tab.resize(width, 800)
     buttons = tab.bounding_boxes(css(".app > header button")).filter(it => it.width > 0.0)

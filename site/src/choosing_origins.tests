@@ -1,8 +1,8 @@
-import json
-import test_tabs { BrowserTab, css, open_blank_tab, open_tab, role }
-import ./helpers { go_to, saved_scene, select, transform_of }
+import test_tabs { BrowserTab, css, open_tab, role }
+import ./helpers { go_to, open_touch_screen, saved_scene, select, store_scene, transform_of }
 import ./rules/examples { Example }
 import ./rules/origin { Origin, menu }
+import ./rules/scene { named }
 
 with test_tabs
 
@@ -21,7 +21,7 @@ fn corner(tab: BrowserTab) -> List<F64> {
 test "a menu is drawn about each origin, and its X and Y stay as they are" {
   set_time_limit(120s)
   tab = open_tab("/")
-  tab.store(:unsent, "scene", json.encode(menu(:center)))
+  store_scene(tab, menu(:center))
   select(tab, "Menu")
   expect tab.texts(css(".fields option")) == [
     "Top left", "Top", "Top right", "Left", "Center", "Right", "Bottom left", "Bottom",
@@ -67,7 +67,7 @@ test "choosing an origin changes nothing else, and each choice from the list tak
   tab.type("Origin", "Left")
   tab.click("Undo")
   var wanted = Example.dialog.scene()
-  id = (try wanted.layers.first_where(layer => layer.name == "Dialog")).id
+  id = named(wanted, "Dialog").id
   wanted.change_layer(id, layer => layer.look.origin = :top)
   expect saved_scene(tab) == wanted
 }
@@ -98,11 +98,7 @@ test "steps through the Parent field and then through Origin don't take each oth
 }
 
 test "a finger can choose an origin" {
-  width = each(360, 820, 850)
-  tab = open_blank_tab()
-  tab.add_touch_screen()
-  tab.visit("/")
-  tab.resize(width, 800)
+  tab = open_touch_screen(width: each(360, 820, 850))
   tab.tap(role(:tab, "Inspector"))
   tab.tap("Origin")
   expect tab.is_focused("Origin")

@@ -1,7 +1,7 @@
-import json
 import test_tabs { BrowserTab, css, open_tab }
 import ./helpers {
-  drawn, enter, go_to, is_inside, keyframes, pull, select, selected, sweep, transform_of,
+  drawn, enter, go_to, is_inside, keyframes, pull, saved_scene, select, selected, store_scene,
+  sweep, transform_of,
 }
 import ./rules/layer { Kind, Layer, Look, Side }
 import ./rules/origin { Origin }
@@ -52,7 +52,7 @@ fn open_card(origin: Origin, height: Side = 100) -> BrowserTab {
   var scene = Scene()
   scene.add(Layer(:box, "Card", 100.0, 100.0, Look { width: 200, height, origin }))
   tab = open_tab("/")
-  tab.store(:unsent, "scene", json.encode(scene))
+  store_scene(tab, scene)
   select(tab, "Card")
   tab
 }
@@ -135,7 +135,7 @@ test "the selection is outlined where the layer is on this frame" {
 
 test "the keyboard alone can add a box, and a label inside it" {
   tab = open_tab("/")
-  tab.store(:unsent, "scene", `{"frames": 60, "layers": []}`)
+  store_scene(tab, Scene())
   tab.press("shift+b")
   expect tab.count(drawn("Box 1")) == 1
   expect transform_of(tab, "Box 1") == "translate(340 210) scale(1)"
@@ -150,10 +150,10 @@ test "every kind of layer has a shortcut that makes one" {
   scene.add(Layer { ..box("Holder"), kind: :group })
   tab = open_tab("/")
   for command in Command.all {
-    tab.store(:unsent, "scene", json.encode(scene))
+    store_scene(tab, scene)
     select(tab, "Holder")
     tab.press(command.keys.replace("mod", "ctrl"))
-    saved = json.decode<Scene>(try tab.stored(:unsent, "scene"))
+    saved = try saved_scene(tab)
     made.append(saved.layers.filter(layer => layer.name != "Holder").map(layer => layer.kind))
     tab.press("escape")
   }
@@ -163,7 +163,7 @@ test "every kind of layer has a shortcut that makes one" {
 
 test "three new boxes, and one that's drawn on them, can all be seen" {
   tab = open_tab("/")
-  tab.store(:unsent, "scene", `{"frames": 60, "layers": []}`)
+  store_scene(tab, Scene())
   for _ in 0..3 { tab.press("shift+b") }
   tab.click("Box")
   sweep(tab, stage(), (388.0, 240.0), (412.0, 260.0))

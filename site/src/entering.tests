@@ -1,23 +1,18 @@
-import test_tabs { BrowserTab, css, open_blank_tab, open_tab, role, wait }
+import test_tabs { BrowserTab, css, open_tab, role, wait }
 import ./helpers {
-  enter, go_to, in_tree, keyframes, lane, point_at_frame, saved_scene, select, selected,
+  choose_from_menu, enter, go_to, in_tree, keyframes, lane, open_touch_screen, point_at_frame,
+  saved_scene, select, selected, table_rows,
 }
 import ./rules/examples { Example }
 import ./rules/layer { Property }
 import ./rules/move { Amount, Frame }
+import ./rules/scene { named }
 import ./rules/track { pinned }
 
 with test_tabs
 
-fn open_tablet(name: Str) -> BrowserTab {
-  tab = open_blank_tab(browser: name)
-  tab.add_touch_screen()
-  tab.visit("/")
-  tab
-}
-
 test "a typed value stays on its own frame when a finger moves the playhead" {
-  tab = open_tablet("tablet")
+  tab = open_touch_screen()
   go_to(tab, 0)
   tab.type("Y", "99")
   tab.tap(css(".ruler"))
@@ -36,7 +31,7 @@ type Exit =
 
 // Types a value and leaves its field. Returns the scene that's saved, and the playhead's frame.
 fn outcome(exit: Exit, presses_enter: Bool) -> (Text, Text) {
-  tab = open_tablet("{presses_enter}")
+  tab = open_touch_screen(browser: "{presses_enter}")
   tab.type("Y", "99")
   if presses_enter { tab.press("enter") }
   match exit {
@@ -76,14 +71,14 @@ test "leaving a field in any way but Escape is the same as pressing Enter first"
 }
 
 test "Escape drops an entry" {
-  tab = open_tablet("tablet")
+  tab = open_touch_screen()
   tab.type("Y", "99")
   tab.press("escape")
   expect tab.is_disabled("Undo")
 }
 
 test "the palette opens from a field, and its own field doesn't swallow a click" {
-  tab = open_tablet("tablet")
+  tab = open_touch_screen()
   tab.type("X", "99")
   for key in ["ctrl+k", "a", "d", "d"] { tab.press(key) }
   tab.click(css("[role=option]", showing: "Add a label"))
@@ -103,7 +98,7 @@ test "Escape drops what's typed over a selected keyframe, and only a second one 
   expect tab.attribute(keyframe, "aria-pressed") == "false" and selected(tab) == ["Dialog"]
   tab.click("Handoff table")
   expect tab.is_disabled("Undo")
-  expect tab.texts(css("tbody tr")).any(row => row.starts_with("Dialog Y 136px 56px "))
+  expect table_rows(tab).any(row => row.starts_with("Dialog Y 136px 56px "))
 }
 
 test "Escape drops a length or a frame" {
@@ -202,9 +197,8 @@ fn press_with(tab: BrowserTab, target: Str, is_finger: Bool) {
 test "a diamond keeps the value that was just typed, and removes it at the next press" {
   set_time_limit(120s)
   is_finger = each(false, true)
-  tab = open_tablet("tablet")
-  tab.click("Scene")
-  tab.click("New, empty scene")
+  tab = open_touch_screen()
+  choose_from_menu(tab, "New, empty scene")
   tab.press("shift+b")
   tab.click("Handoff table")
   tab.type("X", "100")
@@ -213,8 +207,7 @@ test "a diamond keeps the value that was just typed, and removes it at the next 
   for typed in ["300", "250"] {
     tab.type("X", typed)
     press_with(tab, "X keyframe", is_finger)
-    expect tab.texts(css("tbody tr"))
-      == ["Box 1 X 100px {typed}px 0 ms 500 ms cubic-bezier(0.4, 0, 0.2, 1)"]
+    expect table_rows(tab) == ["Box 1 X 100px {typed}px 0 ms 500 ms cubic-bezier(0.4, 0, 0.2, 1)"]
   }
 
   press_with(tab, "X keyframe", is_finger)
@@ -234,9 +227,7 @@ fn press_diamond(tab: BrowserTab, property: Property, way: Pressing) {
 
 fn dialog_keys(tab: BrowserTab, property: Property) -> List<(Frame, Amount)> {
   scene = saved_scene(tab) else Example.dialog.scene()
-  dialog =
-    scene.layers.first_where(layer => layer.name == "Dialog") else panic("it's in the example")
-  pinned(dialog.track(property))
+  pinned(named(scene, "Dialog").track(property))
 }
 
 // Dialog's X has no keyframes. For the others, these frames are on a keyframe, inside a move and
@@ -244,7 +235,7 @@ fn dialog_keys(tab: BrowserTab, property: Property) -> List<(Frame, Amount)> {
 test "a diamond that's pressed straight from its field leaves a keyframe of what was typed" {
   set_time_limit(480s)
   way = each(Pressing.all)
-  tab = open_tablet("tablet")
+  tab = open_touch_screen()
   for frame in [0, 6, 45] {
     go_to(tab, frame)
     for property in Property.all {
@@ -262,7 +253,7 @@ type Detour = enter | escape | blank | click_away | tab_back | other_field | pre
 test "any other press of a diamond removes the keyframe that's there" {
   set_time_limit(480s)
   way = each(Pressing.all)
-  tab = open_tablet("tablet")
+  tab = open_touch_screen()
   go_to(tab, 30)
   for i, detour in Detour.all {
     tab.type("Y", "{i}")

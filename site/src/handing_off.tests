@@ -1,28 +1,26 @@
 import test_tabs { BrowserTab, css, open_tab }
 import extra/data_table/clipboard_text
-import ./helpers { copied_css, enter, go_to, open_laptop, select }
+import ./helpers { choose_from_menu, copied_css, enter, go_to, open_laptop, select, table_rows }
 
 with test_tabs
 
 // README.md's worked example.
 test "a box's first move goes from an empty scene to the table" {
   tab = open_laptop()
-  tab.click("Scene")
-  tab.click("New, empty scene")
+  choose_from_menu(tab, "New, empty scene")
   tab.press("shift+b")
   tab.click("Y keyframe")
   go_to(tab, 18)
   enter(tab, "Y", "150")
   tab.click("Hand off")
-  expect tab.texts(css("tbody tr"))
-    == ["Box 1 Y 210px 150px 0 ms 300 ms cubic-bezier(0.4, 0, 0.2, 1)"]
+  expect table_rows(tab) == ["Box 1 Y 210px 150px 0 ms 300 ms cubic-bezier(0.4, 0, 0.2, 1)"]
 }
 
 test "the table shows each move, and is copied in the order that it's sorted" {
   tab = open_tab("/")
   tab.click("Hand off")
   expect tab.is_visible("14 moves in 800 ms")
-  shown = tab.texts(css("tbody tr"))
+  shown = table_rows(tab)
   expect shown.has("Dialog Y 136px 56px 0 ms 500 ms cubic-bezier(0.4, 0, 0.2, 1)")
   expect shown.has("Row 1 X 40px 0px 150 ms 400 ms cubic-bezier(0.22, 1, 0.36, 1)")
 
@@ -51,7 +49,7 @@ test "a split move is handed off as its two halves" {
   go_to(tab, 15)
   tab.click("Y keyframe")
   tab.click("Handoff table")
-  halves = tab.texts(css("tbody tr")).filter(row => row.starts_with("Dialog Y"))
+  halves = table_rows(tab).filter(row => row.starts_with("Dialog Y"))
   expect halves == [
     "Dialog Y 136px 73.96px 0 ms 250 ms cubic-bezier(0.555, 0, 0.532, 0.62)",
     "Dialog Y 73.96px 56px 250 ms 250 ms cubic-bezier(0.207, 0.581, 0.509, 1)",
@@ -80,7 +78,7 @@ test "the stylesheet's layout can be chosen, and outlasts a look at another tab"
 // The table's rows, and the CSS from each layout.
 fn handed_off(tab: BrowserTab) -> (List<Text>, List<Text>) {
   tab.click("Handoff table")
-  table = tab.texts(css("tbody tr"))
+  table = table_rows(tab)
   tab.click("CSS")
   sheets = ["Where it ends", "Where it starts"].map(layout => {
     tab.click(layout)
@@ -108,7 +106,7 @@ test "an origin changes only its layer's Scale row and rule, and outlasts Pace" 
   tab.click("Reverse")
   tab.click("Apply")
   tab.click("Handoff table")
-  expect tab.texts(css("tbody tr"))
+  expect table_rows(tab)
     .has("Dialog Scale from top 100% 70% 300 ms 500 ms cubic-bezier(0.8, 0, 0.6, 1)")
   expect tab.texts(css("tbody .tint-scale")) == ["Scale", "Scale from top"]
 }

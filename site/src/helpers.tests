@@ -27,6 +27,21 @@ pub fn saved_scene(tab: BrowserTab) -> Scene? {
   json.try_decode<Scene>(try tab.stored(:unsent, "scene"))
 }
 
+// The page hears of this as it would of another tab's change.
+pub fn store_scene(tab: BrowserTab, scene: Scene) {
+  tab.store(:unsent, "scene", json.encode(scene))
+}
+
+pub const sheet_item = "Example: Action sheet, ready to stagger"
+
+pub fn choose_from_menu(tab: BrowserTab, item: Str) {
+  tab.click("Scene")
+  tab.click(item)
+}
+
+// The handoff table has to be showing.
+pub fn table_rows(tab: BrowserTab) -> List<Text> { tab.texts(css("tbody tr")) }
+
 pub fn copied_css(tab: BrowserTab) -> Text {
   tab.click(css(".source button:not([aria-pressed])"))
   tab.copied() else panic("the button copies")

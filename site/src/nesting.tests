@@ -1,9 +1,11 @@
-import json
-import test_tabs { BoundingBox, BrowserTab, css, open_blank_tab, open_tab, wait }
-import ./helpers { drawn, go_to, in_tree, is_inside, saved_scene, select, selected, transform_of }
+import test_tabs { BoundingBox, BrowserTab, css, open_tab, wait }
+import ./helpers {
+  drawn, go_to, in_tree, is_inside, open_touch_screen, saved_scene, select, selected, store_scene,
+  table_rows, transform_of,
+}
 import ./rules/examples { Example }
 import ./rules/layer { Id, Layer }
-import ./rules/scene { Place, Scene, box }
+import ./rules/scene { Place, Scene, box, named }
 import ./rules/track { Track, track_of }
 
 with test_tabs
@@ -98,7 +100,7 @@ test "the Parent field keeps a layer over what it covered, and brings it no furt
 
   scene.add(box("front"))
   tab = open_tab("/")
-  tab.store(:unsent, "scene", json.encode(scene))
+  store_scene(tab, scene)
   tab.press_in(css("[role=tree]"), "*")
   for layer in scene.layers.filter(it => it.kind == :box) {
     select(tab, layer.name)
@@ -111,7 +113,7 @@ test "the Parent field keeps a layer over what it covered, and brings it no furt
       })
 
       tab.type("Parent", label)
-      saved = json.decode<Scene>(try tab.stored(:unsent, "scene"))
+      saved = try saved_scene(tab)
       expect painted(saved) == (wanted else try orders.last())
       tab.click("Undo")
     }
@@ -119,9 +121,7 @@ test "the Parent field keeps a layer over what it covered, and brings it no furt
 }
 
 fn open_at(frame: Int, name: Str) -> BrowserTab {
-  tab = open_blank_tab()
-  tab.add_touch_screen()
-  tab.visit("/")
+  tab = open_touch_screen()
   go_to(tab, frame)
   select(tab, name)
   tab
@@ -201,7 +201,7 @@ test "the Parent field's next step doesn't erase what another tab did" {
   tab.press_in("Parent", "up")
   var theirs = try saved_scene(tab)
   theirs.add(box("Theirs"))
-  tab.store(:unsent, "scene", json.encode(theirs))
+  store_scene(tab, theirs)
   tab.press("up")
   expect is_inside(tab, "Title", "Card 6") and tab.count(drawn("Theirs")) == 1
 }
@@ -240,9 +240,12 @@ test "between any two kinds of parent, the notice says what has changed and no m
   for from in Holder.all {
     var start = copy scene
     chip = Layer { ..box("chip"), y: track_of([(0, 0.0)]) }
-    start.add(chip, Place { parent: scene.layers.first_where(it => it.name == from.name)?.id })
+    start.add(chip, Place {
+      parent: if from == :stage { none } else { named(scene, from.name).id },
+    })
+
     for to in Holder.all.filter(it => it != from) {
-      tab.store(:unsent, "scene", json.encode(start))
+      store_scene(tab, start)
       tab.click("Select chip")
       tab.type("Parent", to.label)
       said = tab.screen()
@@ -265,6 +268,6 @@ test "grouping a row partway through its move leaves its handoff alone" {
   tab = open_at(18, "Row 1")
   tab.click("Group")
   tab.click("Hand off")
-  expect tab.texts(css("tbody tr")).filter(row => row.starts_with("Row 1 X"))
+  expect table_rows(tab).filter(row => row.starts_with("Row 1 X"))
     == ["Row 1 X 40px 0px 150 ms 400 ms cubic-bezier(0.22, 1, 0.36, 1)"]
 }

@@ -1,6 +1,8 @@
-import json
-import test_tabs { BrowserTab, css, open_blank_tab, open_tab, role }
-import ./helpers { copied_css, enter, go_to, keyframes, saved_scene, select, selected }
+import test_tabs { BrowserTab, css, open_tab, role }
+import ./helpers {
+  choose_from_menu, copied_css, enter, go_to, keyframes, open_touch_screen, saved_scene, select,
+  selected, store_scene, table_rows,
+}
 import ./rules/examples { Example }
 import ./rules/pace { fading, filled_rows, growing }
 
@@ -9,11 +11,6 @@ with test_tabs
 fn fields(tab: BrowserTab) -> (Text, Text) { (tab.value("Start"), tab.value("Duration")) }
 
 fn is_open(tab: BrowserTab) -> Bool { tab.is_visible("Pace a motion") }
-
-fn table_rows(tab: BrowserTab) -> List<Text> {
-  tab.click("Handoff table")
-  tab.texts(css("tbody tr"))
-}
 
 fn reverse_all(tab: BrowserTab) {
   tab.click("Pace")
@@ -43,6 +40,7 @@ test "Pace does what its preview shows, as one step to undo" {
 test "the example reversed is handed off as a close, and comes back" {
   set_time_limit(120s)
   tab = open_tab("/")
+  tab.click("Handoff table")
   opening = table_rows(tab)
   reverse_all(tab)
   go_to(tab, 30)
@@ -65,6 +63,7 @@ test "the example reversed is handed off as a close, and comes back" {
   }
 
   reverse_all(tab)
+  tab.click("Handoff table")
   expect table_rows(tab) == opening
 }
 
@@ -99,7 +98,7 @@ test "Start and Duration follow Covers, which goes by the selection" {
 
 test "the preview gives a list's real total" {
   tab = open_tab("/")
-  tab.store(:unsent, "scene", json.encode(fading([0, 3, 6, 9, 12, 15, 18, 21, 24, 27])))
+  store_scene(tab, fading([0, 3, 6, 9, 12, 15, 18, 21, 24, 27]))
   tab.reload()
   tab.click("Pace")
   tab.type("Duration", "333")
@@ -109,12 +108,13 @@ test "the preview gives a list's real total" {
 test "an icon is previewed and handed off with its row" {
   tab = open_tab("/")
   list = filled_rows(12, begin => [growing("Icon", begin, begin + 12)])
-  tab.store(:unsent, "scene", json.encode(list))
+  store_scene(tab, list)
   tab.reload()
   tab.click("Pace")
   tab.type("Duration", "375")
   expect tab.texts(css("dialog li"))[22..].all(row => row.ends_with(" 367–467 ms"))
   tab.click("Apply")
+  tab.click("Handoff table")
   expect table_rows(tab).count(row => row.contains(" 367 ms 100 ms ")) == 2
 }
 
@@ -152,8 +152,7 @@ test "a refusal takes the preview's place, and leaves nothing to undo" {
 
 test "an empty scene has nothing to pace, and a lone keyframe has no duration" {
   tab = open_tab("/")
-  tab.click("Scene")
-  tab.click("New, empty scene")
+  choose_from_menu(tab, "New, empty scene")
   tab.click("Pace")
   expect tab.is_visible("There are no keyframes to pace.") and tab.is_disabled("Apply")
   tab.click("Cancel")
@@ -186,10 +185,7 @@ test "Apply paces the scene as another tab has left it" {
 }
 
 test "Pace fits a phone, and leaves the toolbar on one row" {
-  tab = open_blank_tab()
-  tab.add_touch_screen()
-  tab.visit("/")
-  tab.resize(360, 640)
+  tab = open_touch_screen(width: 360, height: 640)
   expect tab.bounding_box("Pace").y.is_near(tab.bounding_box("Undo").y, 4.0)
   tab.tap("Pace")
   tab.type("Duration", "400")

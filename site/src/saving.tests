@@ -1,17 +1,13 @@
 import json
 import test_tabs { BrowserTab, TabStorageArea, css, open_tab }
 import ./helpers {
-  drawn, enter, go_to, keyframes, saved_scene, select, selected, sweep, transform_of,
+  choose_from_menu, drawn, enter, go_to, keyframes, saved_scene, select, selected, sheet_item,
+  store_scene, sweep, transform_of,
 }
 import ./rules/origin { Origin, menu }
 import ./rules/scene { Scene, chain }
 
 with test_tabs
-
-fn choose(tab: BrowserTab, item: Str) {
-  tab.click("Scene")
-  tab.click(item)
-}
 
 fn open_file(tab: BrowserTab, text: Str) {
   tab.add_file("motion.json", "application/json", text.bytes)
@@ -23,8 +19,8 @@ test "a scene with a split move comes back from its file" {
   tab.click("Y keyframe")
   go_to(tab, 9)
   pose = transform_of(tab, "Dialog")
-  choose(tab, "Save as a file")
-  choose(tab, "Example: Action sheet, ready to stagger")
+  choose_from_menu(tab, "Save as a file")
+  choose_from_menu(tab, sheet_item)
   expect tab.count(drawn("Dialog")) == 0 and keyframes(tab, "Share") == [12, 24, 36]
   open_file(tab, tab.downloads()[0].text())
   go_to(tab, 9)
@@ -34,7 +30,7 @@ test "a scene with a split move comes back from its file" {
 test "a file is refused if it has two keyframes on a frame, or is otherwise damaged" {
   (sound, damaged) = each((`"frame":30`, `"frame":0`), (`"id":2,`, `"id":1,`), (`"layers"`, "?"))
   tab = open_tab("/")
-  choose(tab, "Save as a file")
+  choose_from_menu(tab, "Save as a file")
   open_file(tab, tab.downloads()[0].text().replace(sound, damaged))
   expect tab.is_visible("That file isn't a scene that this page can open.")
     and tab.is_disabled("Undo")
@@ -42,7 +38,7 @@ test "a file is refused if it has two keyframes on a frame, or is otherwise dama
 
 test "an empty scene says what to do everywhere, and can be undone" {
   tab = open_tab("/")
-  choose(tab, "New, empty scene")
+  choose_from_menu(tab, "New, empty scene")
   expect tab.is_visible("Choose Box or Label above, and drag here to draw it.")
   expect tab.is_visible("Select a layer to give it keyframes.")
   tab.click("Hand off")
@@ -72,31 +68,29 @@ test "a change is saved where it outlasts a crash, and an older page's scene car
   expect tab.value("Length in frames") == "120"
 }
 
-const sheet_item = "Example: Action sheet, ready to stagger"
-
 fn is_asking(tab: BrowserTab) -> Bool { tab.is_visible("Replace this scene?") }
 
 test "work isn't replaced without asking, even after a reload, until it's saved as a file" {
   tab = open_tab("/")
-  choose(tab, "New, empty scene")
+  choose_from_menu(tab, "New, empty scene")
   expect not is_asking(tab) and tab.count(drawn("Dialog")) == 0
   tab.press("shift+b")
   tab.reload()
-  choose(tab, sheet_item)
+  choose_from_menu(tab, sheet_item)
   expect is_asking(tab)
   tab.click("Cancel")
   expect tab.count(drawn("Box 1")) == 1
 
-  choose(tab, sheet_item)
+  choose_from_menu(tab, sheet_item)
   tab.click("Replace")
   expect tab.count(drawn("Box 1")) == 0 and tab.count(drawn("Sheet")) == 1
   tab.click("Undo")
   expect tab.count(drawn("Box 1")) == 1
-  choose(tab, "New, empty scene")
+  choose_from_menu(tab, "New, empty scene")
   tab.click("Cancel")
 
-  choose(tab, "Save as a file")
-  choose(tab, "New, empty scene")
+  choose_from_menu(tab, "Save as a file")
+  choose_from_menu(tab, "New, empty scene")
   expect not is_asking(tab) and tab.count(drawn("Box 1")) == 0
 }
 
@@ -123,7 +117,7 @@ test "Undo brings a replaced scene back after more than 200 steps" {
   tab = open_tab("/")
   enter(tab, "X", "333")
   dialog = saved_scene(tab)
-  choose(tab, sheet_item)
+  choose_from_menu(tab, sheet_item)
   tab.click("Replace")
   select(tab, "Sheet")
   nudge(tab, 205)
@@ -135,7 +129,7 @@ test "Undo brings a replaced scene back after more than 200 steps" {
 
 test "an edit in another tab ends Undo, as the notice after a Replace says" {
   (first, second) = (open_tab("/"), open_tab("/"))
-  choose(first, sheet_item)
+  choose_from_menu(first, sheet_item)
   expect first.is_enabled("Undo")
     and first.has_text(css("body"), "An edit in another tab ends Undo.")
   enter(second, "Length in frames", "90")
@@ -146,8 +140,8 @@ type Start = empty | example | file
 
 fn start(tab: BrowserTab, way: Start) {
   match way {
-    :empty => choose(tab, "New, empty scene")
-    :example => choose(tab, sheet_item)
+    :empty => choose_from_menu(tab, "New, empty scene")
+    :example => choose_from_menu(tab, sheet_item)
     :file => open_file(tab, `{"frames": 90, "layers": []}`)
   }
 }
@@ -170,15 +164,15 @@ test "every way to start over asks first, and Cancel or Escape changes nothing" 
   tab.click("Replace")
   expect tab.count(drawn("Dialog")) == 0
   tab.reload()
-  choose(tab, "Example: Invite dialog")
+  choose_from_menu(tab, "Example: Invite dialog")
   expect not is_asking(tab) and tab.count(drawn("Dialog")) == 1
 }
 
 test "nothing is asked once a change is undone, or another tab has saved it as a file" {
   (first, second) = (open_tab("/"), open_tab("/"))
   enter(first, "X", "7")
-  if each(true, false) { first.click("Undo") } else { choose(second, "Save as a file") }
-  choose(first, sheet_item)
+  if each(true, false) { first.click("Undo") } else { choose_from_menu(second, "Save as a file") }
+  choose_from_menu(first, sheet_item)
   expect not is_asking(first) and first.count(drawn("Sheet")) == 1
 }
 
@@ -187,7 +181,7 @@ test "a bad file is refused without asking, and leaves the work unsaved" {
   enter(tab, "X", "7")
   open_file(tab, "nonsense")
   expect tab.is_visible("That file isn't a scene that this page can open.") and not is_asking(tab)
-  choose(tab, sheet_item)
+  choose_from_menu(tab, sheet_item)
   expect is_asking(tab)
 }
 
@@ -230,7 +224,7 @@ test "a deeper file is refused without asking" {
 test "a deeper scene that an older page saved still opens, and can be taken apart" {
   set_time_limit(120s)
   tab = open_tab("/")
-  tab.store(:unsent, "scene", json.encode(chain(101)))
+  store_scene(tab, chain(101))
   tab.reload()
   sweep(tab, css("#stage"), (50.0, 20.0), (50.0, 20.0))
   expect tab.value("Box name") == "Level 101"
@@ -247,8 +241,8 @@ test "an origin is duplicated, and outlasts a reload and a trip through a file" 
   tab.reload()
   go_to(tab, 0)
   expect transform_of(tab, "Menu 1") == "translate(100 220) scale(0.5)"
-  choose(tab, "Save as a file")
-  choose(tab, "New, empty scene")
+  choose_from_menu(tab, "Save as a file")
+  choose_from_menu(tab, "New, empty scene")
   open_file(tab, tab.downloads()[0].text())
   expect origins(tab) == [:bottom_left, :bottom_left]
 }
@@ -281,6 +275,6 @@ test "a scene that was saved as a file before there were origins is replaced wit
   tab.store(:unsent, "kept scene", older_digest)
   tab.reload()
   expect tab.count(drawn("Box 1")) == 1
-  choose(tab, sheet_item)
+  choose_from_menu(tab, sheet_item)
   expect not is_asking(tab) and tab.count(drawn("Sheet")) == 1
 }

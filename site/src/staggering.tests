@@ -1,6 +1,5 @@
-import json
 import test_tabs { css, open_tab }
-import ./helpers { go_to, keyframes, saved_scene, select, transform_of }
+import ./helpers { go_to, keyframes, saved_scene, select, store_scene, transform_of }
 import ./rules/stagger { trio }
 
 with test_tabs
@@ -32,7 +31,7 @@ test "the dialog offers the list that's inside the selection, and Cancel changes
 
 test "an item at 100% takes the origin of a Scale move, and one Undo takes it back" {
   tab = open_tab("/")
-  tab.store(:unsent, "scene", json.encode(trio()))
+  store_scene(tab, trio())
   select(tab, "A")
   tab.click("Stagger")
   tab.click("Stagger 3 layers")

@@ -1,17 +1,9 @@
-import test_tabs { BrowserTab, css, open_blank_tab, open_tab, role, wait }
-import ./helpers { go_to, keyframes, lane, saved_scene, selected, sweep }
+import test_tabs { BrowserTab, css, open_tab, role, wait }
+import ./helpers { go_to, keyframes, lane, open_touch_screen, saved_scene, selected, sweep }
 import ./rules/examples { Example }
-import ./rules/scene { Scene }
+import ./rules/scene { Scene, named }
 
 with test_tabs
-
-fn open_phone(name: Str = "phone") -> BrowserTab {
-  tab = open_blank_tab(browser: name)
-  tab.add_touch_screen()
-  tab.visit("/")
-  tab.resize(390, 800)
-  tab
-}
 
 // How many of a target's own units make a screen pixel. The stage's drawing is 840 by 540.
 fn unit_of(tab: BrowserTab, target: Str) -> F64 {
@@ -31,7 +23,7 @@ fn touch(tab: BrowserTab, target: Str, at: (F64, F64), slips: [(F64, F64)]) {
 const title = (300.0, 95.0)
 
 test "a tap that slips on the stage only selects" {
-  tab = open_phone()
+  tab = open_touch_screen(width: 390)
   go_to(tab, 45)
   touch(tab, css("#stage"), title, [(0.0, each(2.0, 9.0))])
   tab.click(role(:tab, "Layers"))
@@ -39,7 +31,7 @@ test "a tap that slips on the stage only selects" {
 }
 
 test "a tap that slips on a keyframe or on the curve graph changes nothing" {
-  tab = open_phone()
+  tab = open_touch_screen(width: 390)
   touch(tab, lane("Dialog Y"), (tab.bounding_box(lane("Dialog Y")).width / 2.0, 11.0), [(6.0, 0.0)])
   expect tab.value("Frame") == "30" and tab.is_disabled("Undo")
   go_to(tab, 18)
@@ -49,12 +41,12 @@ test "a tap that slips on a keyframe or on the curve graph changes nothing" {
 }
 
 test "a finger that goes further drags from where it landed" {
-  tab = open_phone()
+  tab = open_touch_screen(width: 390)
   go_to(tab, 45)
   tab.finger_down(css("#stage"), 300.0, 95.0)
   tab.finger_move(css("#stage"), 300.0, 175.0)
   tab.finger_up()
-  dialog = try saved_scene(tab)?.layers.first_where(layer => layer.name == "Dialog")
+  dialog = named(try saved_scene(tab), "Dialog")
   expect dialog.y.frames() == [0, 30, 45] and dialog.y.value_at(45) == 136.0
 }
 
@@ -115,7 +107,7 @@ fn outcome(tab: BrowserTab, spot: Spot, slips: [(F64, F64)]) -> (Text, Scene) {
 test "wherever it lands, a finger that stays within 10 pixels does just what a still one does" {
   set_time_limit(900s)
   spot = each(Spot.all)
-  tab = open_phone()
+  tab = open_touch_screen(width: 390)
   still = outcome(tab, spot, [])
   expect (spot is :box_tool | :split) == (still.1 != Example.dialog.scene())
   paths: List<List<(F64, F64)>> = [[(10.0, 0.0)], [(0.0, 10.0)], [(7.0, 7.0), (-6.0, -8.0)]]
@@ -127,7 +119,7 @@ const just_beyond = (8.0, 7.0)
 
 test "a finger that has gone further is still dragging when it comes back" {
   set_time_limit(240s)
-  tab = open_phone()
+  tab = open_touch_screen(width: 390)
   go_to(tab, 45)
   touch(tab, css("#stage"), title, [just_beyond, (0.0, 0.0)])
   expect tab.count(lane("Title X")) == 0 and tab.is_disabled("Undo")

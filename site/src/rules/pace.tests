@@ -1,12 +1,8 @@
 import ./examples { Example }
 import ./handoff { rows }
-import ./scene { Place, box }
+import ./scene { Place, box, named }
 import ./sketches { Reworks, Sketch, reworked, scene_of }
 import ./track { split_overshoot, track_of }
-
-fn named(scene: Scene, name: Str) -> Layer {
-  scene.layers.first_where(layer => layer.name == name) else panic("no layer is called {name}")
-}
 
 fn paced(
   take scene: Scene,

@@ -5,6 +5,10 @@ pub fn box(name: Str, x: move.Amount = 0.0, y: move.Amount = 0.0) -> Layer {
   Layer(:box, name, x, y, Look { width: 100, height: 40 })
 }
 
+pub fn named(scene: Scene, name: Str) -> Layer {
+  scene.layers.first_where(layer => layer.name == name) else panic("no layer is called {name}")
+}
+
 // Each name has a dot before it for each layer that it's inside.
 pub fn outline(scene: Scene) -> Text {
   scene.layers.map(layer => ".".repeat(layer.depth) + layer.name).join(" ")

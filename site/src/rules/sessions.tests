@@ -7,10 +7,10 @@ import ./pace { Pace }
 import ./regroup
 import ./retime { Pin }
 import ./scene { Place, Scene }
+import ./sketches { Early }
 import ./stagger { Gap, Order, Stagger }
 import ./stylesheet
 
-type Early = Int where 0 <= it <= 40
 type Nudge = Int where -12 <= it <= 12
 
 // These are the ids of the example's backdrop, its sheet and what's in that.

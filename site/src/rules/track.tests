@@ -1,4 +1,5 @@
 import ./curve { Preset, Time }
+import ./sketches { Early }
 
 pub fn track_of(keys: [(Frame, Amount)], curve: Curve = Preset.linear.curve) -> Track {
   var track = Track(0.0)
@@ -28,8 +29,6 @@ test "a value that's set on a still track makes no keyframe" {
   track.set_value(9, 7.0)
   expect track.keys.is_empty() and track.value_at(0) == 7.0
 }
-
-type Early = Int where 0 <= it <= 40
 
 test "adding keyframes and removing them again never changes a move" (
   curve: Curve,
