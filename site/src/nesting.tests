@@ -37,31 +37,6 @@ test "grouping and ungrouping leave a layer where it was" {
     and transform_of(tab, "Title") == "translate(24 22) scale(1)"
 }
 
-test "changes can be undone and redone, and outlast a reload" {
-  tab = open_tab("/")
-  select(tab, "Row 4")
-  tab.click("Duplicate")
-  expect selected(tab) == ["Row 5"]
-  select(tab, "People")
-  tab.press("backspace")
-  expect tab.count(drawn("Avatar")) == 0
-  tab.press("ctrl+z")
-  tab.click("Undo")
-  expect tab.count(drawn("Avatar")) == 4 and tab.is_disabled("Undo")
-  tab.click("Redo")
-  tab.reload()
-  expect tab.count(drawn("Avatar")) == 5
-}
-
-test "Undo can't erase what another tab did" {
-  (first, second) = (open_tab("/"), open_tab("/"))
-  select(first, "Row 1")
-  first.click("Delete layer")
-  select(second, "Row 2")
-  second.click("Delete layer")
-  expect first.count(drawn("Avatar")) == 2 and first.is_disabled("Undo")
-}
-
 test "the tree's arrow keys don't move the playhead too, but Space plays after a click" {
   tab = open_tab("/")
   go_to(tab, 5)

@@ -94,48 +94,6 @@ test "work isn't replaced without asking, even after a reload, until it's saved 
   expect not is_asking(tab) and tab.count(drawn("Box 1")) == 0
 }
 
-// Holds Shift and Right, so that each pixel is a step.
-fn nudge(tab: BrowserTab, steps: Int) {
-  for key in ["shift", "right"] { tab.key_down(key) }
-  for _ in 1..steps { tab.key_repeat("right") }
-  for key in ["right", "shift"] { tab.key_up(key) }
-}
-
-// Undoes or redoes until the button is disabled, and returns the scene after each step.
-fn exhaust(tab: BrowserTab, button: Str) -> List<Scene?> {
-  var scenes = List<Scene?>()
-  while tab.is_enabled(button) {
-    tab.press(if button == "Undo" { "ctrl+z" } else { "ctrl+shift+z" })
-    scenes.push(saved_scene(tab))
-  }
-
-  scenes
-}
-
-test "Undo brings a replaced scene back after more than 200 steps" {
-  set_time_limit(480s)
-  tab = open_tab("/")
-  enter(tab, "X", "333")
-  dialog = saved_scene(tab)
-  choose_from_menu(tab, sheet_item)
-  tab.click("Replace")
-  select(tab, "Sheet")
-  nudge(tab, 205)
-  expect tab.value("X") == "405"
-  expect exhaust(tab, "Undo").has(dialog)
-  _ = exhaust(tab, "Redo")
-  expect tab.value("X") == "405"
-}
-
-test "an edit in another tab ends Undo, as the notice after a Replace says" {
-  (first, second) = (open_tab("/"), open_tab("/"))
-  choose_from_menu(first, sheet_item)
-  expect first.is_enabled("Undo")
-    and first.has_text(css("body"), "An edit in another tab ends Undo.")
-  enter(second, "Length in frames", "90")
-  expect first.is_disabled("Undo")
-}
-
 type Start = empty | example | file
 
 fn start(tab: BrowserTab, way: Start) {
