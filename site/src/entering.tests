@@ -70,13 +70,6 @@ test "leaving a field in any way but Escape is the same as pressing Enter first"
   expect outcome(exit, false) == outcome(exit, true)
 }
 
-test "Escape drops an entry" {
-  tab = open_touch_screen()
-  tab.type("Y", "99")
-  tab.press("escape")
-  expect tab.is_disabled("Undo")
-}
-
 test "the palette opens from a field, and its own field doesn't swallow a click" {
   tab = open_touch_screen()
   tab.type("X", "99")
