@@ -32,6 +32,8 @@ pub type Side = Int where 1 <= it <= longest_side, "A side is from 1 to 4000 pix
 pub type Radius = Int where 0 <= it <= 2000, "A radius is from 0 to 2000 pixels."
 pub type FontSize = Int where 4 <= it <= 400, "Text is from 4 to 400 pixels high."
 
+pub fn side_near(length: F64) -> Side { length.round().to_int_clamped(1, longest_side) }
+
 // Makes a color from a number such as 0x5b4bdb.
 pub fn hex(rgb: u32) -> Color {
   colors.rgb(u8.wrap(rgb >> 16), u8.wrap(rgb >> 8), u8.wrap(rgb))

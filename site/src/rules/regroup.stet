@@ -148,42 +148,6 @@ pub fn looks_the_same(before: Scene, after: Scene, id: Id) -> Bool {
   }
 }
 
-// What a new parent has done to a layer, in words for the person who chose it.
-pub fn notice(before: Scene, after: Scene, id: Id, playhead: Frame) -> Text? {
-  (was, now) = (try before.layer(id), try after.layer(id))
-  if looks_the_same(before, after, id) {
-    return "{now.name} has a new parent, and keeps its place and opacity on every frame."
-  }
-
-  var words = "{now.name} stays in place at the playhead"
-  joined = after.lineage(id).filter(outer => not before.lineage(id).has(outer))
-  if not is_still(after, joined) {
-    words.add(", and now moves and fades with its new parent")
-  } else if before.parent(id) is some(parent) {
-    words.add(", and no longer follows {(try before.layer(parent)).name}")
-  }
-
-  // The parents are held as at the playhead, but the layer's own fade may only show elsewhere.
-  (from, to) = parents_apart(before, before.parent(id), after.parent(id), playhead)
-  gains = List.filled_by(before.length() + 1, frame => {
-    now.shown_at(:opacity, frame) * to.opacity - was.shown_at(:opacity, frame) * from.opacity
-  })
-
-  gain = gains.first_where(it => it.abs() > 0.1) else return "{words}."
-  place = if after.parent(id) is some(parent) {
-    "in {(try after.layer(parent)).name}"
-  } else {
-    "on the stage"
-  }
-
-  "{words}. It now looks {if gain < 0.0 { "fainter" } else { "stronger" }} {place}."
-}
-
-fn is_still(scene: Scene, ids: [Id]) -> Bool {
-  first = scene.pose_through(ids, 0)
-  every frame in 1..=scene.length() { scene.pose_through(ids, frame) == first }
-}
-
 // Wraps a layer in a new group of its own size, where it ends up, and returns that group's id.
 pub fn group(edit scene: Scene, id: Id, playhead: Frame) -> Id {
   claim if fails { identical(scene, old scene) } else { scene.parent(id) == result }
@@ -250,7 +214,7 @@ pub fn ungroup(edit scene: Scene, id: Id, playhead: Frame) {
 
 // The poses of two parents inside the innermost layer that holds them both. What's further out
 // affects them alike, so it doesn't matter even if it's invisible at the playhead.
-fn parents_apart(scene: Scene, from: Id?, to: Id?, playhead: Frame) -> (Pose, Pose) {
+pub fn parents_apart(scene: Scene, from: Id?, to: Id?, playhead: Frame) -> (Pose, Pose) {
   claim if are_unrelated(scene, from, to) and (if to is some(id) { scene.has(id) }) {
     identical(result, (scene.nested_pose(from, playhead), scene.nested_pose(to, playhead)))
   }

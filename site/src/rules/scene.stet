@@ -39,6 +39,15 @@ pub fn Scene.new() -> Scene { Scene { layers: [] } }
 // The scene runs for as long as it was asked to, and at least until its last keyframe.
 pub fn Scene.length(self) -> FrameCount { max(@frames, @key_frames().max() else 0) }
 
+pub fn Scene.set_length(edit self, frames: FrameCount) {
+  last = @key_frames().max() else 0
+  if frames < last {
+    fail Refusal { reason: "There are keyframes up to frame {last}." }
+  }
+
+  @frames = frames
+}
+
 pub fn Scene.key_frames(self) -> List<Frame> { @layers.flat_map(layer => layer.key_frames()) }
 
 // This isn't a claim on the type, since an older version may have saved a deeper scene in the

@@ -1,9 +1,10 @@
 // Changes to the outline of layers.
 import widgets/toasts
 import ../rules/layer { Id, Kind }
+import ../rules/new_layers
+import ../rules/parent_notice { parent_notice }
 import ../rules/regroup
 import ../rules/scene { Place, Scene }
-import ../rules/staging
 import ./document
 import ./playback
 import ./selection
@@ -12,7 +13,7 @@ import ./selection
 pub fn add(kind: Kind) {
   is_added = document.change(
     scene => selection.select(
-      staging.add_centered(edit scene, kind, selection.layer, playback.frame)
+      new_layers.add_centered(edit scene, kind, selection.layer, playback.frame)
     )
   )
   if is_added and kind == :text { Window.focus("words") }
@@ -48,7 +49,7 @@ pub fn try_parent(id: Id, parent: Id?) {
 }
 
 fn report_new_parent(before: Scene, id: Id) {
-  toasts.show(regroup.notice(before, document.scene, id, playback.frame) else return)
+  toasts.show(parent_notice(before, document.scene, id, playback.frame) else return)
 }
 
 pub fn rename(id: Id, name: Str) {

@@ -1,5 +1,6 @@
 // Pressing and dragging on the stage.
 import ../rules/layer { Id, Kind, Property }
+import ../rules/new_layers
 import ../rules/pose { Area, Point }
 import ../rules/scene { Scene }
 import ../rules/staging { point_under }
@@ -86,7 +87,7 @@ fn apply(edit scene: Scene, press: Press) {
 
   frame = playback.frame
   match @gesture {
-    :draw(kind) => selection.select(staging.draw(edit scene, kind, Area(start, point), frame))
+    :draw(kind) => selection.select(new_layers.draw(edit scene, kind, Area(start, point), frame))
     :slide(id) if press.latest.alt => staging.slide_throughout(edit scene, id, by, frame)
     :slide(id) => staging.slide(edit scene, id, by, frame)
     :resize(id) => staging.resize(edit scene, id, by, frame)

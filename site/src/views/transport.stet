@@ -1,6 +1,5 @@
 import icons { Icon }
-import ../rules/move { FrameCount, milliseconds }
-import ../rules/scene { Refusal }
+import ../rules/move { milliseconds }
 import ../state/document
 import ../state/playback { Speed }
 import ./command_button { CommandButton }
@@ -30,7 +29,7 @@ pub view Transport() {
       <FrameCountField
         aria-label="Length in frames"
         shown={document.length}
-        on.enter={set_length(value)}
+        on.enter={document.change(scene => scene.set_length(value))}
       />
     </span>
     <div class="segmented" role="group" aria-label="Speed">
@@ -47,15 +46,4 @@ pub view Transport() {
     <CommandButton command={:ghosts} icon={icons.ghost} aria-pressed={playback.wants_ghosts}/>
     <CommandButton command={:add_keys} icon={icons.diamond_plus}/>
   </div>
-}
-
-fn set_length(frames: FrameCount) {
-  document.change(scene => {
-    last = scene.key_frames().max() else 0
-    if frames < last {
-      fail Refusal { reason: "There are keyframes up to frame {last}." }
-    }
-
-    scene.frames = frames
-  })
 }
