@@ -32,6 +32,11 @@ pub fn Area.overlaps(self, other: Area) -> Bool {
     and min(@y + @height, other.y + other.height) - max(@y, other.y) > 1e-6
 }
 
+// Under 1%, a scale or an opacity counts as nothing. The layer can hardly be seen, and a ratio to
+// so small a number would be huge.
+pub const least_percent = 1.0
+pub const least_share = least_percent / 100.0
+
 // `x` and `y` are the layer's top left corner. A scale or an opacity of 1 is 100%.
 pub data Pose { x: F64 = 0.0, y: F64 = 0.0, scale: F64 = 1.0, opacity: F64 = 1.0 }
 
@@ -46,9 +51,9 @@ pub fn Pose.inward(self, point: Point) -> Point {
 }
 
 // Whether everything in the layer is squeezed into about one point.
-pub fn Pose.is_collapsed(self) -> Bool { @scale < 0.01 }
+pub fn Pose.is_collapsed(self) -> Bool { @scale < least_share }
 
-pub fn Pose.is_visible(self) -> Bool { @opacity >= 0.01 and not @is_collapsed() }
+pub fn Pose.is_visible(self) -> Bool { @opacity >= least_share and not @is_collapsed() }
 
 // The pose of a child that has the pose `inner` inside this one.
 pub fn Pose.holding(self, inner: Pose) -> Pose {

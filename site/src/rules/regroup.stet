@@ -2,7 +2,7 @@
 import ./layer { Id, Layer, Look, Property }
 import ./move { Amount, Conversion, Frame, last_frame }
 import ./overlap { overlapping_children }
-import ./pose { Area, Point, Pose }
+import ./pose { Area, Point, Pose, least_share }
 import ./scene { Place, Refusal, Scene, gone }
 import ./track { Track }
 
@@ -258,15 +258,22 @@ fn along_axis(offset: F64, ratio: F64, pivot: F64) -> Conversion {
   Conversion { times: ratio, plus: offset + (ratio - 1.0) * pivot }
 }
 
+// A ratio of opacities is rounded, and so is an opacity that an earlier parent converted. Each of
+// these is just beside 100%, by too little to see, so that rounding alone never crosses it.
+const most_matched_percent = 100.001  // Up to here, a matched opacity doesn't need more than 100%.
+const fainter_ratio = 0.999999        // Only under this is a fade being made fainter.
+const overshoot_percent = 100.0001    // Only over this does a fade overshoot.
+
 // Opacity is left alone if matching it would take more than 100%, or would erase the layer for
 // good.
 fn matched_opacity(track: Track, from: Pose, to: Pose) -> Track? {
-  if from.opacity < 0.01 or to.opacity < 0.01 { return track }
+  if from.opacity < least_share or to.opacity < least_share { return track }
   ratio = from.opacity / to.opacity
   strongest = track.keys.map(key => key.value).max() else track.still
-  if min(strongest, 100.0) * ratio > 100.001 { return track }
+  if min(strongest, 100.0) * ratio > most_matched_percent { return track }
 
   // An overshoot past 100% can't be seen, but it would be once the fade was made fainter.
-  would_show = ratio < 0.999999 and any frame in 0..=last_frame { track.value_at(frame) > 100.0001 }
+  would_show = ratio < fainter_ratio
+    and any frame in 0..=last_frame { track.value_at(frame) > overshoot_percent }
   (if would_show { track.capped(100.0) } else { track }).converted(Conversion { times: ratio })
 }

@@ -3,6 +3,7 @@ import ./layer { Id, Layer, Look, Property }
 import ./move { Amount, Conversion, Frame, Shift, last_frame }
 import ./numbers { within }
 import ./origin { Origin }
+import ./pose { least_percent }
 import ./scene { Refusal, Scene, gone, stage_height }
 import ./track { Track }
 
@@ -213,7 +214,7 @@ fn Stagger.conversion(self, item: Layer, model: Layer, property: Property) -> Co
 
   // Past 100% a fade can't be seen, so the item rests fainter than it did rather than lose that
   // part.
-  most = 100.0 / within(model.opacity.highest_stop(), 1.0, 100.0)
+  most = 100.0 / within(model.opacity.highest_stop(), least_percent, 100.0)
   Conversion { times: min(wanted.times, most) }
 }
 
@@ -224,13 +225,16 @@ fn conversion_between(from: Amount, to: Amount, property: Property) -> Conversio
     result.times == 1.0 and (from + result.plus - to).abs() <= 1e-6
   }
 
+  // The limit of 1% is spelled out, so that a slip in `least_percent` can't excuse itself.
   claim if property is :scale | :opacity and from >= 1.0 and to >= 1.0 {
     result.plus == 0.0 and (from * result.times - to).abs() <= 1e-6
   }
 
   match property {
     :x | :y => Conversion { plus: to - from }
-    :scale | :opacity => Conversion { times: if min(from, to) < 1.0 { 1.0 } else { to / from } }
+    :scale | :opacity => Conversion {
+      times: if min(from, to) < least_percent { 1.0 } else { to / from },
+    }
   }
 }
 

@@ -83,13 +83,13 @@ proof fn axis_is_bounded(pivot: F64, from: F64, from_scale: F64, to: F64, to_sca
 
 // These two say why converting an opacity can't take it out of range, whether or not it's capped.
 proof fn fainter_stays_in_range(value: Amount, ratio: F64) {
-  require 0.0 <= ratio < 0.999999
+  require 0.0 <= ratio < fainter_ratio
 
   claim -1e6 <= value * ratio + 0.0 <= 1e6
 }
 
 proof fn opacity_ratio_is_bounded(from: F64, to: F64) {
-  require 0.01 <= from <= 1.0, 0.01 <= to <= 1.0
+  require least_share <= from <= 1.0, least_share <= to <= 1.0
 
   claim 0.0 <= from / to <= 101.0
 }
@@ -99,14 +99,14 @@ proof fn opacity_is_carried(track: Track, from: Pose, to: Pose) {
 
   claim matched_opacity(track, from, to) is not none
 
-  if from.opacity >= 0.01 and to.opacity >= 0.01 {
+  if from.opacity >= least_share and to.opacity >= least_share {
     conversion = Conversion { times: from.opacity / to.opacity }
 
     // A fade that isn't capped is small, and so is the ratio.
     opacity_ratio_is_bounded(from.opacity, to.opacity)
     can_convert_within(track, conversion)
     prove every value: Amount {
-      if conversion.times < 0.999999 { conversion.apply(value) is not none }
+      if conversion.times < fainter_ratio { conversion.apply(value) is not none }
     } by {
       // One that's capped is only ever made fainter.
       fainter_stays_in_range(value, conversion.times)
