@@ -8,39 +8,39 @@ import ./numbers { blend, short }
 import ./scene { Scene }
 import ./track { Track }
 
-// How far a step may stray from what the editor plays, in pixels or percentage points.
+// How far a CSS move may stray from what the editor plays, in pixels or percentage points.
 const tolerance = 0.25
 
 // One move that CSS can play. Its numbers are already rounded as they'll be written.
-pub data Step { start: Frame, end: Frame, from: F64, to: F64, curve: Curve }
+pub data CssMove { start: Frame, end: Frame, from: F64, to: F64, curve: Curve }
 
 // Lists a property's moves in order, and leaves out the stretches where it holds still.
-pub fn steps(track: Track, property: Property) -> List<Step> {
-  var found = List<Step>()
+pub fn css_moves(track: Track, property: Property) -> List<CssMove> {
+  var found = List<CssMove>()
   for i in 1..track.keys.size {
     key = track.keys[i - 1]
-    found.append(steps_of(key.part_until(track.keys[i]), key.frame, property))
+    found.append(css_moves_of(key.part_until(track.keys[i]), key.frame, property))
   }
 
-  found.filter(step => step.from != step.to)
+  found.filter(move => move.from != move.to)
 }
 
-// A part that no CSS curve follows is halved until one does. One frame always takes just one step.
-fn steps_of(part: Part, start: Frame, property: Property) -> List<Step> {
+// A part that no CSS curve follows is halved until one does. A single frame is always one move.
+fn css_moves_of(part: Part, start: Frame, property: Property) -> List<CssMove> {
   frames = part.end - part.start
   values = List.filled_by(frames + 1, frame => property.shown(part.value_after(frame)))
   (from, to) = (values[0].round_to(2), values[frames].round_to(2))
   for places in [3, 5] {
-    step = Step { start, end: start + frames, from, to, curve: part.curve().rounded(places) }
-    if step.follows(values, property) { return [step] }
+    move = CssMove { start, end: start + frames, from, to, curve: part.curve().rounded(places) }
+    if move.follows(values, property) { return [move] }
   }
 
   half = frames / 2
-  steps_of(Part { ..part, end: part.start + half }, start, property)
-    + steps_of(Part { ..part, start: part.start + half }, start + half, property)
+  css_moves_of(Part { ..part, end: part.start + half }, start, property)
+    + css_moves_of(Part { ..part, start: part.start + half }, start + half, property)
 }
 
-fn Step.follows(self, values: [F64], property: Property) -> Bool {
+fn CssMove.follows(self, values: [F64], property: Property) -> Bool {
   every frame in 1..@end - @start {
     played = blend(@from, @to, @curve.progress(F64(frame) / F64(@end - @start)))
     (property.shown(played) - values[frame]).abs() <= tolerance
@@ -99,7 +99,7 @@ pub fn rows(scene: Scene) -> List<Row> {
     layer = scene.layers[at]
     for property in Property.all {
       found.append(
-        steps(layer.track(property), property).map(step => row_of(layer, title, property, step))
+        css_moves(layer.track(property), property).map(move => row_of(layer, title, property, move))
       )
     }
   }
@@ -107,10 +107,10 @@ pub fn rows(scene: Scene) -> List<Row> {
   found.sorted_by(row => row.delay)
 }
 
-fn row_of(layer: Layer, title: Str, property: Property, step: Step) -> Row {
+fn row_of(layer: Layer, title: Str, property: Property, move: CssMove) -> Row {
   origin = layer.look.origin
   Row {
-    id: "{layer.id} {property.name} {step.start}",
+    id: "{layer.id} {property.name} {move.start}",
     layer: title,
     animates: property,
     property: if property == :scale and origin != :center {
@@ -118,13 +118,13 @@ fn row_of(layer: Layer, title: Str, property: Property, step: Step) -> Row {
     } else {
       property.label
     },
-    from: short(step.from),
-    to: short(step.to),
+    from: short(move.from),
+    to: short(move.to),
     unit: property.unit,
-    delay: milliseconds(step.start),
+    delay: milliseconds(move.start),
     // Both ends are rounded first, so that a move ends just when the next one begins.
-    duration: milliseconds(step.end) - milliseconds(step.start),
-    easing: step.curve.css(),
+    duration: milliseconds(move.end) - milliseconds(move.start),
+    easing: move.curve.css(),
   }
 }
 

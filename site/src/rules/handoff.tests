@@ -102,15 +102,15 @@ test "any name stays in its own cell of a spreadsheet" (start: Text, end: List<A
   expect clipboard_text.read(as_spreadsheet(rows(scene)))[1..] == [cells]
 }
 
-// Plays the steps as a browser would, from the numbers as they're written.
-fn replayed(written: [Step], frame: Frame) -> F64? {
-  step = written.last_where(it => it.start <= frame) else return written.first()?.from
-  curve = try Curve.read(step.curve.numbers())
-  share = curve.progress(F64(frame - step.start) / F64(step.end - step.start))
-  step.from + (step.to - step.from) * share
+// Plays the CSS moves as a browser would, from the numbers as they're written.
+fn replayed(written: [CssMove], frame: Frame) -> F64? {
+  move = written.last_where(it => it.start <= frame) else return written.first()?.from
+  curve = try Curve.read(move.curve.numbers())
+  share = curve.progress(F64(frame - move.start) / F64(move.end - move.start))
+  move.from + (move.to - move.from) * share
 }
 
-test "the steps retrace a move, however it's split" (
+test "the CSS moves retrace a move, however it's split" (
   curve: Curve,
   cuts: List<Early>,
   property: Property,
@@ -118,22 +118,22 @@ test "the steps retrace a move, however it's split" (
   var track =
     track_of([(0, 0.0), (40, if property == :opacity { 100.0 } else { 700.0 })], curve: curve)
   for cut in cuts { track.add_key(cut) }
-  written = steps(track, property)
+  written = css_moves(track, property)
   for frame in 0..=40 {
     played = property.shown(try replayed(written, frame))
     expect (played - property.shown(track.value_at(frame))).abs() <= 0.25
   }
 }
 
-test "splitting a preset gives just two steps" {
+test "splitting a preset gives just two CSS moves" {
   var track = track_of([(0, 0.0), (24, 400.0)], curve: each(Preset.all).curve)
   track.add_key(each(3, 8, 12, 20))
-  expect steps(track, :x).size == 2
+  expect css_moves(track, :x).size == 2
 }
 
-test "a fade that overshoots is one step, since a browser stops at 100% too" {
+test "a fade that overshoots is one CSS move, since a browser stops at 100% too" {
   track = track_of([(0, 0.0), (24, 100.0)], curve: Preset.overshoot.curve)
-  expect steps(track, :opacity).map(step => step.curve) == [Preset.overshoot.curve]
+  expect css_moves(track, :opacity).map(move => move.curve) == [Preset.overshoot.curve]
 }
 
 // What follows plays the copied table as a developer would. It reads only the text, and shares no

@@ -79,8 +79,9 @@ fn Move.arc(self) -> Arc {
   }
 }
 
-// Some of a move's frames, counted from its beginning. A part keeps the whole move, and not a curve
-// that was fitted to it, so splitting a move loses nothing, however often it's done.
+// Some of a move's frames, counted from its beginning. What README.md and the tests call a half of
+// a split move is a Part. A part keeps the whole move, and not a curve that was fitted to it, so
+// splitting a move loses nothing, however often it's done.
 pub data Part { whole: Move, start: Frame, end: Frame }
 pub Part is Json
 

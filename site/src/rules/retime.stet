@@ -115,8 +115,8 @@ pub fn shift(edit scene: Scene, pins: [Pin], by: Shift) -> ignorable List<Pin> {
 spec fn is_thinned(before: Layer, after: Layer, property: Property, pins: [Pin]) -> Bool {
   every frame: Frame {
     every value: Amount {
-      after.track(property).pins(frame, value)
-        == (before.track(property).pins(frame, value)
+      after.track(property).has_key_with(frame, value)
+        == (before.track(property).has_key_with(frame, value)
           and not pins.has(Pin { layer: before.id, property, frame }))
     }
   }

@@ -1,5 +1,5 @@
-// The same steps as the handoff table has, written as CSS animations.
-import ./handoff { Step, steps, titles }
+// The same moves as the handoff table has, written as CSS animations.
+import ./handoff { CssMove, css_moves, titles }
 import ./layer { Layer, Property }
 import ./move { Frame, milliseconds }
 import ./numbers { short }
@@ -12,9 +12,9 @@ pub table Layout | label: Str        | place: Str {
   start          | "Where it starts" | "where it starts"
 }
 
-// One property's steps, played as one animation.
-data Animation { name: Text, property: Property, layout: Layout, steps: List<Step> }
-  where steps.size > 0
+// One property's moves, played as one animation.
+data Animation { name: Text, property: Property, layout: Layout, moves: List<CssMove> }
+  where moves.size > 0
 
 pub fn write(scene: Scene, layout: Layout = :end) -> Text {
   preface = "/* Lay each element out {layout.place}. Positions here are offsets from there. */"
@@ -58,9 +58,9 @@ fn class_name(layer_name: Str, taken: [Text]) -> Text {
 
 fn animations_of(layer: Layer, name: Str, layout: Layout) -> List<Animation> {
   Property.all.filter_map(property => {
-    found = steps(layer.track(property), property)
+    found = css_moves(layer.track(property), property)
     if found.is_empty() { return none }
-    Animation { name: "{name}-{property.name}", property, layout, steps: found }
+    Animation { name: "{name}-{property.name}", property, layout, moves: found }
   })
 }
 
@@ -84,8 +84,8 @@ fn class_rule(name: Str, origin: Origin, animations: [Animation]) -> Text {
 
 fn block(heading: Str, lines: [Text]) -> Text { "{heading} \{\n  {lines.join("\n  ")}\n}" }
 
-fn Animation.start(self) -> Frame { @steps[0].start }
-fn Animation.last(self) -> Step { @steps[@steps.size - 1] }
+fn Animation.start(self) -> Frame { @moves[0].start }
+fn Animation.last(self) -> CssMove { @moves[@moves.size - 1] }
 
 fn Animation.shorthand(self) -> Text {
   delay = milliseconds(@start())
@@ -94,11 +94,11 @@ fn Animation.shorthand(self) -> Text {
 
 fn Animation.keyframes(self) -> Text {
   var lines = List<Text>()
-  for i, step in @steps {
-    easing = "animation-timing-function: {step.curve.css()};"
-    lines.push("{@percent(step.start)}% \{ {@declaration(step.from)} {easing} }")
-    if @steps.get(i + 1)?.start != step.end {
-      lines.push("{@percent(step.end)}% \{ {@declaration(step.to)} }")
+  for i, move in @moves {
+    easing = "animation-timing-function: {move.curve.css()};"
+    lines.push("{@percent(move.start)}% \{ {@declaration(move.from)} {easing} }")
+    if @moves.get(i + 1)?.start != move.end {
+      lines.push("{@percent(move.end)}% \{ {@declaration(move.to)} }")
     }
   }
 
@@ -110,7 +110,7 @@ fn Animation.percent(self, frame: Frame) -> Text {
 }
 
 fn Animation.declaration(self, value: F64) -> Text {
-  offset = value - (if @layout == :start { @steps[0].from } else { @last().to })
+  offset = value - (if @layout == :start { @moves[0].from } else { @last().to })
   match @property {
     :x => "translate: {short(offset)}px 0;"
     :y => "translate: 0 {short(offset)}px;"

@@ -23,14 +23,15 @@ pub fn Track.has_key(self, frame: Frame) -> Bool { @keys.any(key => key.frame ==
 pub fn Track.frames(self) -> List<Frame> { @keys.map(key => key.frame) }
 
 // Whether it has a keyframe with this frame and value, whatever its easing.
-pub spec fn Track.pins(self, frame: Int, value: Amount) -> Bool {
+pub spec fn Track.has_key_with(self, frame: Int, value: Amount) -> Bool {
   any key in @keys { key.frame == frame and identical(key.value, value) }
 }
 
 // Whether two tracks' keyframes have the same frames and values, apart from any on this frame.
 pub spec fn Track.agrees_beside(self, other: Track, frame: Frame) -> Bool {
-  (every key in @keys { key.frame == frame or other.pins(key.frame, key.value) })
-    and (every key in other.keys { key.frame == frame or @pins(key.frame, key.value) })
+  (every key in @keys {
+    key.frame == frame or other.has_key_with(key.frame, key.value)
+  }) and (every key in other.keys { key.frame == frame or @has_key_with(key.frame, key.value) })
 }
 
 // Whether it keeps each of the other's keyframes whole, easing included, apart from one on this
@@ -78,7 +79,7 @@ pub fn Track.is_split(self, at: Int) -> Bool {
 
 // The same motion, without the keyframes that only split a move.
 pub fn Track.unsplit(self) -> Track {
-  claim every i, key in @keys { @is_split(i) or result.pins(key.frame, key.value) }
+  claim every i, key in @keys { @is_split(i) or result.has_key_with(key.frame, key.value) }
   claim every key in result.keys {
     any i, own in @keys { own.frame == key.frame and not @is_split(i) }
   }

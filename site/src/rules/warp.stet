@@ -55,7 +55,9 @@ pub spec fn Warp.fits(self, track: Track) -> Bool {
 pub spec fn Warp.carries(self, was: Track, now: Track) -> Bool {
   opaque
 
-  (every i, key in was.keys { was.is_split(i) or now.pins(@send(key.frame), key.value) })
+  (every i, key in was.keys {
+    was.is_split(i) or now.has_key_with(@send(key.frame), key.value)
+  })
     and every key in now.keys {
       any own in was.keys { @send(own.frame) == key.frame }
     }
@@ -74,7 +76,7 @@ pub fn Warp.apply(self, track: Track) -> Track {
   // back.
   ordinary = track.unsplit()
   var paced = @moved(ordinary) else fail Misfit.crowded
-  prove every key in ordinary.keys { paced.pins(@send(key.frame), key.value) }
+  prove every key in ordinary.keys { paced.has_key_with(@send(key.frame), key.value) }
   prove every key in paced.keys {
     any own in ordinary.keys { @send(own.frame) == key.frame }
   }

@@ -1,8 +1,8 @@
 // The inspector's section for easing curves.
 import widgets/toasts
 import ../rules/curve { Curve, Preset }
+import ../rules/edited_moves { EditedMove, edited_moves, set_curve }
 import ../rules/layer { Layer }
-import ../rules/spans { Span, set_curve, spans }
 import ../state/document
 import ../state/playback
 import ../state/selection
@@ -12,7 +12,7 @@ import ./fields { TextField }
 const most_chips = 4
 
 pub view Easing(layer: Layer) {
-  live edited = spans(document.scene, layer, selection.pins, playback.frame)
+  live edited = edited_moves(document.scene, layer, selection.pins, playback.frame)
 
   fn choose(curve: Curve) {
     document.change(scene => set_curve(edit scene, @edited, curve))
@@ -35,7 +35,7 @@ pub view Easing(layer: Layer) {
       for preset in Preset.all {
         <button
           class="small"
-          aria-pressed={@edited.all(span => span.curve == preset.curve)}
+          aria-pressed={@edited.all(move => move.curve == preset.curve)}
           on.click={choose(preset.curve)}
         >
           {preset.label}
@@ -63,11 +63,11 @@ pub view Easing(layer: Layer) {
 }
 
 // Says which moves a change would apply to.
-view Chips(edited: List<Span>) {
+view Chips(edited: List<EditedMove>) {
   <div class="chips">
-    for i, span in edited[..min(edited.size, most_chips)] key i {
-      property = span.start.property
-      <span class="tint-{property.name}">"{property.label} {span.start.frame}–{span.end}"</span>
+    for i, move in edited[..min(edited.size, most_chips)] key i {
+      property = move.start.property
+      <span class="tint-{property.name}">"{property.label} {move.start.frame}–{move.end}"</span>
     }
     if edited.size > most_chips {
       <span class="tint-all">"{edited.size - most_chips} more"</span>
